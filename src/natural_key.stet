@@ -1,0 +1,43 @@
+// Natural keys, which are the names that source systems give to customers and products.
+import unicode
+
+const ascii_spaces = ascii_set(" \t\n\u{b}\u{c}\r")
+
+// A normalised key. It's distinct from Text so that nothing can be looked up by its raw spelling.
+pub type NaturalKey = distinct Text
+
+// Returns the same key for texts that differ only in surrounding spaces or letter case, or none if
+// the text is blank.
+pub fn normalise(text: Str) -> NaturalKey? {
+  // An ASCII key loses nothing but its surrounding spaces and its case, so two members don't merge.
+  claim if text.is_ascii() and text.size > 0 and text[0] > ' ' and text[text.size - 1] > ' ' {
+    result is some(key) and Text(key) == text.lower_ascii()
+  }
+
+  // Most keys are ASCII, and don't need Unicode's tables. The rest need its full case folding, for
+  // "STRASSE" to match "Straße".
+  trimmed = text.trim_chars(ascii_spaces)
+  folded = if trimmed.is_ascii() {
+    trimmed.lower_ascii()
+  } else {
+    unicode.fold_full(unicode.trim(trimmed))
+  }
+
+  if folded.is_empty() { none } else { NaturalKey(folded) }
+}
+
+// ASCII texts that differ only in letter case have the same key.
+pub proof fn case_is_ignored(a: Str, b: Str) {
+  require a.is_ascii(), a.size == b.size
+  require every i in 0..a.size { a[i].lower_ascii() == b[i].lower_ascii() }
+
+  claim normalise(a) == normalise(b)
+}
+
+// Spaces and tabs around any text don't change its key.
+pub proof fn padding_is_ignored(text: Str, padded: Str, start: Size) {
+  require start + text.size <= padded.size, padded.bytes[start..start + text.size] == text.bytes
+  require every i in 0..padded.size { start <= i < start + text.size or padded[i] is ' ' | '\t' }
+
+  claim normalise(padded) == normalise(text)
+}
