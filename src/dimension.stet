@@ -1,0 +1,106 @@
+// A dimension's members, and the rules for placeholders, fills and versions.
+import ./natural_key { NaturalKey }
+
+// Surrogates count from 1 in each dimension.
+pub type Surrogate = Int where it >= 1
+
+// A member's value for each of its dimension's attribute columns, in order.
+pub type Attributes = List<Text>
+
+// `attributes` is the member's current version row, and `earlier` has its other ones, oldest first.
+// A member that isn't complete is a placeholder.
+pub data Member {
+  key: NaturalKey,
+  attributes: Attributes,
+  earlier: List<Attributes>,
+  is_complete: Bool,
+}
+
+// A member's surrogate is its position in `members`, counting from 1.
+pub type Dimension {
+  pub readonly defaults: Attributes,
+  pub readonly members: List<Member>,
+  pub readonly surrogates: Map<NaturalKey, Surrogate>,
+}
+  // Each key leads to its own member, and each member is found by its key.
+  claim every key, surrogate in @surrogates {
+    surrogate <= @members.size and @members[surrogate - 1].key == key
+  }
+  claim every at, member in @members { @surrogates.get(member.key) == at + 1 }
+
+  // A placeholder has one version row, which has the default attributes.
+  claim every member in @members {
+    member.is_complete or (member.attributes == @defaults and member.earlier.is_empty())
+  }
+
+  // No member is removed or renumbered, or becomes a placeholder again.
+  claim every method {
+    @members.size >= (old @members).size and every at, was in old @members {
+      @members[at].key == was.key and (@members[at].is_complete or not was.is_complete)
+    }
+  }
+
+// No customer or product is ever listed under two surrogates.
+pub proof fn no_key_has_two_members(dimension: Dimension, a: Size, b: Size) {
+  require a < b < dimension.members.size
+
+  claim dimension.members[a].key != dimension.members[b].key
+}
+
+pub fn Dimension.new(take defaults: Attributes) -> Dimension {
+  Dimension { defaults, members: [], surrogates: Map() }
+}
+
+// Returns the key's surrogate, and makes a placeholder if the key is new.
+pub fn Dimension.look_up(edit self, key: NaturalKey) -> Surrogate {
+  claim @surrogates.get(key) == result and @defaults == old @defaults
+  claim if (old @surrogates).get(key) is some(known) {
+    result == known and identical(self, old self)
+  } else {
+    @members
+      == old @members + [Member { key, attributes: @defaults, earlier: [], is_complete: false }]
+  }
+
+  if @surrogates.get(key) is some(known) { return known }
+  @members.push(Member { key, attributes: @defaults, earlier: [], is_complete: false })
+  @surrogates[key] = @members.size
+  @members.size
+}
+
+// Takes in a real member from the dimension's feed, and returns its surrogate.
+pub fn Dimension.receive(edit self, key: NaturalKey, attributes: Attributes) -> Surrogate {
+  claim @surrogates.get(key) == result
+  claim @members[result - 1].is_complete and @members[result - 1].attributes == attributes
+  claim every at, was in old @members { at == result - 1 or @members[at] == was }
+  claim if (old @surrogates).get(key) is some(known) {
+    result == known
+      and @members.size == (old @members).size
+      and @members[known - 1] == after_arrival((old @members)[known - 1], attributes)
+  } else {
+    @members == old @members + [Member { key, attributes, earlier: [], is_complete: true }]
+  }
+
+  // A placeholder's defaults never end up in a member's history.
+  claim every at, was in old @members { was.is_complete or @members[at].earlier.is_empty() }
+
+  surrogate = @look_up(key)
+  edit member = @members[surrogate - 1]
+  if not member.is_complete {
+    member.attributes = attributes
+    member.is_complete = true
+  } else if member.attributes != attributes {
+    member.earlier.push(replace(edit member.attributes, attributes))
+  }
+
+  surrogate
+}
+
+spec fn after_arrival(was: Member, attributes: Attributes) -> Member {
+  if not was.is_complete {
+    Member { ..was, attributes, is_complete: true }
+  } else if was.attributes == attributes {
+    was
+  } else {
+    Member { ..was, attributes, earlier: was.earlier + [was.attributes] }
+  }
+}

@@ -1,0 +1,40 @@
+const ann = NaturalKey("ann")
+const bo = NaturalKey("bo")
+
+fn complete(key: NaturalKey, city: Text, earlier: List<Attributes> = []) -> Member {
+  Member { key, attributes: [city], earlier, is_complete: true }
+}
+
+test "an unknown key gets one placeholder, with the default attributes" {
+  var customers = Dimension(["Unknown"])
+  expect customers.look_up(ann) == 1
+  expect customers.look_up(bo) == 2
+  expect customers.look_up(ann) == 1
+  expect customers.members.size == 2
+  expect customers.members[0]
+    == Member { key: ann, attributes: ["Unknown"], earlier: [], is_complete: false }
+}
+
+test "a late member fills its placeholder in place" {
+  var customers = Dimension(["Unknown"])
+  _ = customers.look_up(ann)
+  expect customers.receive(bo, ["Oslo"]) == 2
+  expect customers.receive(ann, ["Leeds"]) == 1
+  expect customers.members == [complete(ann, "Leeds"), complete(bo, "Oslo")]
+}
+
+test "only a change to a complete member opens a version" {
+  var customers = Dimension(["Unknown"])
+  for city in ["Leeds", "Leeds", "York", "Leeds"] { expect customers.receive(ann, [city]) == 1 }
+  expect customers.members == [complete(ann, "Leeds", earlier: [["Leeds"], ["York"]])]
+}
+
+test "a real member whose attributes are the defaults isn't a placeholder" {
+  var customers = Dimension(["Unknown"])
+  _ = customers.look_up(ann)
+  _ = customers.receive(ann, ["Unknown"])
+  expect customers.members == [complete(ann, "Unknown")]
+
+  _ = customers.receive(ann, ["York"])
+  expect customers.members == [complete(ann, "York", earlier: [["Unknown"]])]
+}
