@@ -1,0 +1,97 @@
+// The star schema: two dimensions, and the sales that point into them.
+import time
+import ./dimension { Dimension, Surrogate }
+
+const default_attribute = "Unknown"
+
+// A kind's name is also the name of the column that holds its natural key.
+pub type Kind = customer | product
+
+pub table attribute_columns(kind: Kind) -> List<Text> {
+  :customer => ["name", "city", "country"]
+  :product  => ["name", "brand", "category"]
+}
+
+pub data Dimensions { customers: Dimension, products: Dimension }
+
+pub fn Dimensions.new() -> Dimensions {
+  Dimensions { customers: empty_dimension(:customer), products: empty_dimension(:product) }
+}
+
+fn empty_dimension(kind: Kind) -> Dimension {
+  Dimension(attribute_columns(kind).map(_ => Text(default_attribute)))
+}
+
+pub fn Dimensions.of(self, kind: Kind) -> edit Dimension {
+  match kind {
+    :customer => @customers
+    :product => @products
+  }
+}
+
+pub type SaleId = distinct Text
+pub type Amount = Decimal(2)
+
+pub data Fact {
+  date: time.Date,
+  customer: Surrogate,
+  product: Surrogate,
+  quantity: Int,
+  amount: Amount,
+}
+
+pub type Warehouse { pub readonly dimensions: Dimensions, pub readonly sales: Map<SaleId, Fact> }
+  // Every sale joins to a customer and a product.
+  claim every _, fact in @sales { has_members_for(@dimensions, fact) }
+
+  // A loaded sale is never changed or removed, and its surrogates go on naming the same members.
+  claim every method {
+    every id, fact in old @sales {
+      @sales.get(id) == fact
+        and @dimensions.customers.members[fact.customer - 1].key
+          == (old @dimensions).customers.members[fact.customer - 1].key
+        and @dimensions.products.members[fact.product - 1].key
+          == (old @dimensions).products.members[fact.product - 1].key
+    }
+  }
+
+fn has_members_for(dimensions: Dimensions, fact: Fact) -> Bool {
+  fact.customer <= dimensions.customers.members.size
+    and fact.product <= dimensions.products.members.size
+}
+
+pub fn Warehouse.new() -> Warehouse { Warehouse { dimensions: Dimensions(), sales: Map() } }
+
+// Takes back the dimensions after a load has worked on a copy of them.
+pub fn Warehouse.update_dimensions(edit self, take newer: Dimensions) {
+  require keeps_surrogates(@dimensions.customers, newer.customers)
+  require keeps_surrogates(@dimensions.products, newer.products)
+  claim identical(@dimensions, old newer) and identical(@sales, old @sales)
+
+  @dimensions = newer
+}
+
+fn keeps_surrogates(was: Dimension, now: Dimension) -> Bool {
+  was.members.size <= now.members.size
+    and every at, member in was.members { now.members[at].key == member.key }
+}
+
+pub type Addition = added | already_loaded | conflicts
+
+// Adds a sale, unless there's already one with this id.
+pub fn Warehouse.add_sale(edit self, take id: SaleId, fact: Fact) -> Addition {
+  require has_members_for(@dimensions, fact)
+  claim identical(@dimensions, old @dimensions)
+  claim match (old @sales).get(old id) {
+    none => result == :added and @sales.get(old id) == fact and @sales.size == (old @sales).size + 1
+    some(loaded) => identical(@sales, old @sales)
+      and result == if loaded == fact { :already_loaded } else { :conflicts }
+  }
+
+  if @sales.get(id) is some(loaded) {
+    return if loaded == fact { :already_loaded } else { :conflicts }
+  }
+
+  @sales[id] = fact
+  :added
+}
