@@ -1,0 +1,102 @@
+// Reads the two kinds of CSV file that a load takes: partitions of sales, and dimension feeds.
+import csv
+import time
+import unicode
+import ./natural_key { NaturalKey }
+import ./owner { Arrival }
+import ./warehouse { Amount, Kind, SaleId }
+
+pub data BadRow { line: Int, problem: Text }
+
+// A fact that still names its members by their natural keys.
+pub data Sale {
+  line: Int,
+  id: SaleId,
+  date: time.Date,
+  customer: NaturalKey,
+  product: NaturalKey,
+  quantity: Int,
+  amount: Amount,
+}
+
+const sale_columns: List<Text> = ["sale", "date", "customer", "product", "quantity", "amount"]
+
+// Passes a partition's sales to `handle` in order, at most `batch_size` at a time.
+pub fn each_batch_of_sales<E>(text: Str, batch_size: Size, handle: fn(take List<Sale>) fails E) {
+  require batch_size > 0
+
+  var rows = Rows(text, sale_columns), batch = List<Sale>()
+  while rows.next() {
+    batch.push(rows.sale())
+    if batch.size == batch_size { handle(replace(edit batch, [])) }
+  }
+
+  if not batch.is_empty() { handle(batch) }
+}
+
+fn Rows.sale(self) -> Sale {
+  id = unicode.trim(@cell("sale"))
+  if id.is_empty() { fail @bad("the sale is blank") }
+  date = time.Date.read(@cell("date").trim()) else fail @bad("the date isn't like 2027-01-31")
+  customer = @key(:customer)
+  product = @key(:product)
+  quantity = @cell("quantity").trim().to_int() else fail @bad("the quantity isn't a whole number")
+  amount = Amount.read(@cell("amount").trim()) else fail @bad("the amount isn't like 12.50")
+  Sale { line: @reader.line, id: SaleId(Text(id)), date, customer, product, quantity, amount }
+}
+
+// Returns each member that a feed lists, once. A feed says what its members are now, so if two rows
+// disagree about one, there's no telling which is right.
+pub fn read_feed(text: Str, kind: Kind) -> List<Arrival> {
+  columns = warehouse.attribute_columns(kind)
+  var rows = Rows(text, [Text(kind.name)] + columns)
+  var arrivals = List<Arrival>(), first_rows = Map<NaturalKey, FirstRow>()
+  while rows.next() {
+    key = rows.key(kind)
+    attributes = columns.map(column => Text(rows.cell(column)))
+    if first_rows.get(key) is some(first) {
+      if arrivals[first.arrival].attributes == attributes { continue }
+      fail rows.bad("this {kind.name} has other attributes on line {first.line}")
+    }
+
+    first_rows[key] = FirstRow { line: rows.reader.line, arrival: arrivals.size }
+    arrivals.push(Arrival { key, attributes })
+  }
+
+  arrivals
+}
+
+data FirstRow { line: Int, arrival: Size }
+
+// The rows of a CSV file whose header has all the columns that are needed.
+type Rows { reader: csv.Reader }
+
+fn Rows.new(text: Str, columns: [Text]) -> Rows {
+  var reader = csv.named_reader(text, ',') catch e { fail invalid_csv(e) }
+  reader.rename_columns(name => name.trim().lower_ascii()) catch e { fail invalid_csv(e) }
+  if columns.first_where(column => not reader.names.has(column)) is some(missing) {
+    fail BadRow { line: reader.line, problem: "the header has no column named {missing}" }
+  }
+
+  Rows { reader }
+}
+
+fn Rows.next(edit self) -> Bool {
+  @reader.next() catch e { fail invalid_csv(e) }
+}
+
+fn Rows.cell(self, column: Str) -> Str {
+  from self
+
+  @reader.get(column) else panic("the header was checked for this column")
+}
+
+fn Rows.key(self, kind: Kind) -> NaturalKey {
+  natural_key.normalise(@cell(kind.name)) else fail @bad("the {kind.name} is blank")
+}
+
+fn Rows.bad(self, take problem: Text) -> BadRow { BadRow { line: @reader.line, problem } }
+
+fn invalid_csv(error: csv.ParseError) -> BadRow {
+  BadRow { line: error.line, problem: "{error.kind.message()}" }
+}

@@ -1,0 +1,63 @@
+const header = "sale,date,customer,product,quantity,amount\n"
+
+fn batches(text: Str, batch_size: Size) -> List<List<Sale>> {
+  var all = List<List<Sale>>()
+  each_batch_of_sales(text, batch_size, batch => all.push(batch))
+  all
+}
+
+// Returns the first sale's fields, or what's wrong with the file.
+fn first_sale(text: Str) -> Text {
+  all = batches(text, 10) catch e { return "line {e.line}: {e.problem}" }
+  sale = all[0][0]
+  "{sale.id}|{sale.date}|{sale.customer}|{sale.product}|{sale.quantity}|{sale.amount}"
+}
+
+fn read_row(row: Str) -> Text { first_sale(header + row) }
+
+test read_row {
+  "S1,2027-01-04,Ann,TEA,2,9.5"                  => "S1|2027-01-04|ann|tea|2|9.50"
+  ` S1 , 2027-01-04 ," Lee, Bo ",tea, -1 , -4 `  => "S1|2027-01-04|lee, bo|tea|-1|-4.00"
+  " ,2027-01-04,ann,tea,2,9.50"                  => "line 2: the sale is blank"
+  "S1,2027-02-30,ann,tea,2,9.50"                 => "line 2: the date isn't like 2027-01-31"
+  "S1,01/02/2027,ann,tea,2,9.50"                 => "line 2: the date isn't like 2027-01-31"
+  "S1,2027-01-04, ,tea,2,9.50"                   => "line 2: the customer is blank"
+  "S1,2027-01-04,ann,,2,9.50"                    => "line 2: the product is blank"
+  "S1,2027-01-04,ann,tea,1.5,9.50"               => "line 2: the quantity isn't a whole number"
+  "S1,2027-01-04,ann,tea,2,9.505"                => "line 2: the amount isn't like 12.50"
+  "S1,2027-01-04,ann,tea,2,99999999999999999999" => "line 2: the amount isn't like 12.50"
+  "S1,2027-01-04,ann,tea,2,"                     => "line 2: the amount isn't like 12.50"
+  "\nS1,2027-01-04,\"ann,tea,2,9.50"             => "line 3: a quote isn't closed"
+}
+
+test "columns are found by name, and other ones are ignored" {
+  text =
+    "\u{feff}Amount, Quantity,till,PRODUCT,customer,date,sale\r\n3,1,7,tea,ann,2027-01-04,S1\r\n"
+  expect first_sale(text) == "S1|2027-01-04|ann|tea|1|3.00"
+  expect first_sale("sale,date\n") == "line 1: the header has no column named customer"
+  expect first_sale("") == "line 1: the header has no column named sale"
+}
+
+test "batches hold every sale once, in order" {
+  count = each(0..6)
+  var text = Text(header)
+  for n in 0..count { text.add("{n},2027-01-04,ann,tea,1,1\n") }
+  all = batches(text, 2)
+  expect all.all(batch => 1 <= batch.size <= 2)
+  expect all.flat_map(batch => batch.map(sale => "{sale.id}")) == List.filled_by(count, n => "{n}")
+}
+
+test "a feed may repeat a member, but not disagree with itself" {
+  feed = "customer,name,city,country\nC1,Ann,Leeds,\n c1,Ann,Leeds,\n"
+  expect read_feed(feed, :customer)
+    == [Arrival { key: NaturalKey("c1"), attributes: ["Ann", "Leeds", ""] }]
+  expect read_feed(feed + "C1,Ann,York,\n", :customer) fails BadRow {
+    line: 4,
+    problem: "this customer has other attributes on line 2",
+  }
+
+  expect read_feed(feed, :product) fails BadRow {
+    line: 1,
+    problem: "the header has no column named product",
+  }
+}
