@@ -1,0 +1,66 @@
+// What the program prints: the warehouse's tables as CSV, and the summary of a load.
+import csv
+import ./dimension { Dimension }
+import ./warehouse { Kind, Warehouse }
+
+pub type Table = customers | products | sales
+
+// Passes the table to `add` a line at a time.
+pub fn write_table<E>(warehouse: Warehouse, table: Table, add: fn([u8]) fails E) {
+  match table {
+    :customers => write_members(warehouse.dimensions.customers, :customer, add)
+    :products => write_members(warehouse.dimensions.products, :product, add)
+    :sales => write_sales(warehouse, add)
+  }
+}
+
+fn write_members<E>(dimension: Dimension, kind: Kind, add: fn([u8]) fails E) {
+  header: List<Text> = ["surrogate", kind.name, "version", "status"]
+  add(csv_line(header + warehouse.attribute_columns(kind)))
+  for at, member in dimension.members {
+    for index, attributes in member.earlier + [member.attributes] {
+      status = status_of(member, version: index + 1)
+      cells: List<Text> = ["{at + 1}", "{member.key}", "{index + 1}", status]
+      add(csv_line(cells + attributes))
+    }
+  }
+}
+
+fn status_of(member: dimension.Member, version: Int) -> Str {
+  if version <= member.earlier.size { return "superseded" }
+  if member.is_complete { "complete" } else { "placeholder" }
+}
+
+fn write_sales<E>(warehouse: Warehouse, add: fn([u8]) fails E) {
+  add("sale,date,customer_surrogate,product_surrogate,quantity,amount\n")
+  for id, fact in warehouse.sales {
+    add(csv_line([
+      "{id}",
+      "{fact.date}",
+      "{fact.customer}",
+      "{fact.product}",
+      "{fact.quantity}",
+      "{fact.amount}",
+    ]))
+  }
+}
+
+fn csv_line(cells: [Text]) -> Text {
+  var line = ""
+  csv.add_exact_row(edit line, cells, ',', line_ending: :lf)
+  line
+}
+
+// Says what a load did to a dimension. It compares before with after, and doesn't count events,
+// because whether a member beat its first sale to the owner depends on the race.
+pub fn describe_changes(was: Dimension, now: Dimension) -> Text {
+  var filled = 0, changed = 0
+  for at, member in was.members {
+    if not member.is_complete and now.members[at].is_complete { filled += 1 }
+    if now.members[at].earlier.size > member.earlier.size { changed += 1 }
+  }
+
+  added = now.members.size - was.members.size
+  waiting = now.members.count(member => not member.is_complete)
+  "{added} new, {filled} filled, {changed} changed, {waiting.with_noun("placeholder", "placeholders")} left"
+}

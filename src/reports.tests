@@ -1,0 +1,45 @@
+import time
+import ./natural_key { NaturalKey }
+import ./warehouse { Dimensions, Fact, SaleId }
+
+fn printed(warehouse: Warehouse, table: Table) -> Text {
+  var text = ""
+  write_table(warehouse, table, line => text.add(line.utf8_lossy()))
+  text
+}
+
+test "tables have a row for each version and each sale" {
+  var dimensions = Dimensions(), loaded = Warehouse()
+  customer = dimensions.customers.receive(NaturalKey("c1"), ["Lee, Ann", "Leeds", "UK"])
+  _ = dimensions.customers.receive(NaturalKey("c1"), ["Lee, Ann", "York", "UK"])
+  _ = dimensions.products.receive(NaturalKey("tea"), ["Tea", "Acme", "Drinks"])
+  product = dimensions.products.look_up(NaturalKey("jam"))
+  date = time.Date.of(2027, 1, 4) else panic("that's a date")
+  loaded.update_dimensions(dimensions)
+  _ = loaded.add_sale(SaleId("S,1"), Fact { date, customer, product, quantity: 3, amount: 9.5 })
+
+  expect printed(loaded, :customers).lines() == [
+    "surrogate,customer,version,status,name,city,country",
+    `1,c1,1,superseded,"Lee, Ann",Leeds,UK`,
+    `1,c1,2,complete,"Lee, Ann",York,UK`,
+  ]
+  expect printed(loaded, :products).lines() == [
+    "surrogate,product,version,status,name,brand,category",
+    "1,tea,1,complete,Tea,Acme,Drinks",
+    "2,jam,1,placeholder,Unknown,Unknown,Unknown",
+  ]
+  expect printed(loaded, :sales).lines() == [
+    "sale,date,customer_surrogate,product_surrogate,quantity,amount",
+    `"S,1",2027-01-04,1,2,3,9.50`,
+  ]
+}
+
+test "a summary tells a fill from a change" {
+  var was = Dimension(["Unknown"])
+  for key in ["a", "b", "c"] { _ = was.look_up(NaturalKey(Text(key))) }
+  _ = was.receive(NaturalKey("d"), ["Leeds"])
+
+  var now = copy was
+  for key in ["a", "b", "d", "e", "f", "g"] { _ = now.receive(NaturalKey(Text(key)), ["York"]) }
+  expect describe_changes(was, now) == "3 new, 2 filled, 1 changed, 1 placeholder left"
+}
