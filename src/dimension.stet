@@ -1,4 +1,5 @@
 // A dimension's members, and the rules for placeholders, fills and versions.
+import bytes { Bytes }
 import ./natural_key { NaturalKey }
 
 // Surrogates count from 1 in each dimension.
@@ -39,6 +40,8 @@ pub type Dimension {
       @members[at].key == was.key and (@members[at].is_complete or not was.is_complete)
     }
   }
+
+pub Dimension is Bytes
 
 // No customer or product is ever listed under two surrogates.
 pub proof fn no_key_has_two_members(dimension: Dimension, a: Size, b: Size) {

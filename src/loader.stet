@@ -14,13 +14,12 @@ const batch_size = 4096
 pub type Input = partition(Path) | feed(Kind, Path)
 pub data BadInput { file: Path, row: BadRow }
 
-// The warehouse after a load, and how many of the load's sales it had already.
-pub data Loaded { warehouse: Warehouse, repeated_sales: Int }
-
 // A sale whose natural keys have been replaced by surrogates.
 data KeyedSale { line: Int, id: SaleId, fact: Fact }
 
-pub fn load(take warehouse: Warehouse, files: [Input]) -> Loaded {
+// Returns how many sales were skipped because they'd been loaded already. After a failure, the
+// warehouse may hold part of the load, and mustn't be saved.
+pub fn load(edit warehouse: Warehouse, files: [Input]) -> Int {
   (sales_by_file, dimensions) = run_workers(warehouse.dimensions, files)
 
   // allow(slow-guard): checking that no member was renumbered takes one pass for each load.
@@ -41,7 +40,7 @@ pub fn load(take warehouse: Warehouse, files: [Input]) -> Loaded {
     }
   }
 
-  Loaded { warehouse, repeated_sales }
+  repeated_sales
 }
 
 fn Input.path(self) -> Path {

@@ -29,7 +29,8 @@ fn joined(warehouse: Warehouse) -> List<Text> {
 
 test "however partitions and a feed race, each sale joins to its one member" {
   files: List<Input> = [:partition("north"), :partition("south"), :feed(:customer, "customers")]
-  Loaded { warehouse, .. } = simulate(only: [], () => load(Warehouse(), files))
+  var warehouse = Warehouse()
+  expect simulate(only: [], () => load(edit warehouse, files)) == 0
   expect joined(warehouse)
     == ["n1 ann Ann Lee tea", "n2 bo Unknown jam", "s1 bo Unknown jam", "s2 ann Ann Lee tea"]
   expect warehouse.dimensions.customers.members.map(member => member.earlier.size) == [0, 0]
@@ -37,9 +38,10 @@ test "however partitions and a feed race, each sale joins to its one member" {
 }
 
 test "a repeated sale is skipped, and a different one with its id is refused" {
-  loaded = load(Warehouse(), [:partition("north"), :partition("north")])
-  expect loaded.warehouse.sales.size == 2 and loaded.repeated_sales == 2
-  expect load(loaded.warehouse, [:partition("moved")]) fails BadInput {
+  var warehouse = Warehouse()
+  expect load(edit warehouse, [:partition("north"), :partition("north")]) == 2
+  expect warehouse.sales.size == 2
+  expect load(edit warehouse, [:partition("moved")]) fails BadInput {
     row: BadRow { line: 2, .. },
     ..,
   }
@@ -47,7 +49,8 @@ test "a repeated sale is skipped, and a different one with its id is refused" {
 
 test "a worker that fails stops the load, and leaves nobody waiting" {
   files: List<Input> = [:partition("north"), :partition("customers"), :partition("south")]
-  expect simulate(only: [], () => load(Warehouse(), files)) fails BadInput {
+  var warehouse = Warehouse()
+  expect simulate(only: [], () => load(edit warehouse, files)) fails BadInput {
     row: BadRow { line: 1, .. },
     ..,
   }

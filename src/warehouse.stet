@@ -1,4 +1,5 @@
 // The star schema: two dimensions, and the sales that point into them.
+import bytes { Bytes }
 import time
 import ./dimension { Dimension, Surrogate }
 
@@ -54,6 +55,8 @@ pub type Warehouse { pub readonly dimensions: Dimensions, pub readonly sales: Ma
           == (old @dimensions).products.members[fact.product - 1].key
     }
   }
+
+pub Warehouse is Bytes { is_saved = true }
 
 fn has_members_for(dimensions: Dimensions, fact: Fact) -> Bool {
   fact.customer <= dimensions.customers.members.size

@@ -1,0 +1,27 @@
+// Keeps a warehouse in a folder. It's all in one file, so a load is saved whole or not at all.
+import bytes
+import io
+import ./warehouse { Warehouse }
+
+pub type Unreadable = missing | damaged
+
+fn file_in(folder: Path) -> Path { "{folder}/warehouse.bin" }
+
+pub fn read(folder: Path) -> Warehouse {
+  saved = io.read(file_in(folder)) catch io.Error { reason: :missing, .. } {
+    fail Unreadable.missing
+  }
+
+  bytes.try_decode<Warehouse>(saved) else fail Unreadable.damaged
+}
+
+// Saves the warehouse if `change` succeeds, and starts a new one if the folder has none. Other runs
+// wait their turn, or two of them would hand out the same surrogate.
+pub fn update<T, E>(folder: Path, change: fn(edit Warehouse) -> T fails E) -> T {
+  io.make_folders(folder)
+  _lock = io.lock("{folder}/")
+  var current = read(folder) catch Unreadable(:missing) { Warehouse() }
+  outcome = change(edit current)
+  io.save(file_in(folder), bytes.encode(current))
+  outcome
+}
