@@ -1,11 +1,20 @@
 // These tests run the real main on a simulated machine.
-import server/scenarios { CommandResult, read_file_bytes, run_command, start_command, write_file }
+import server/scenarios {
+  CommandResult, check_all_or_nothing, check_concurrent, read_file_bytes, run_command,
+  start_command, write_file,
+}
 
 const sales_header = "sale,date,customer,product,quantity,amount\n"
 const customers_header = "customer,name,city,country\n"
 const north = sales_header + "n1,2027-01-04,C1,tea,2,7.00\nn2,2027-01-04,c2,TEA,1,3.50\n"
 const south = sales_header + "s1,2027-01-05, c1 ,Tea,1,3.50\n"
 const ann_in_leeds = customers_header + "C1,Ann Lee,Leeds,UK\n"
+
+const show_all: List<Text> = [
+  "--warehouse dw show customers",
+  "--warehouse dw show products",
+  "--warehouse dw show sales",
+]
 
 // Runs a test's commands on a machine that starts with these files.
 fn with_tool(scene: fn()) {
@@ -102,5 +111,21 @@ test "a reader that goes away ends the tool with 141" with scenarios {
     process = start_command("--warehouse dw show sales")
     process.close_output()
     expect process.wait_for_exit(1m) == 141
+  })
+}
+
+test "two loads at once act as if one ran after the other" with scenarios {
+  first = each("load north", "load --customers customers")
+  second = each("load south", "show customers")
+  with_tool(() => {
+    if each(false, true) { expect latefacts("load south").exit_code == 0 }
+    check_concurrent("--warehouse dw {first}", "--warehouse dw {second}", reads: show_all)
+  })
+}
+
+test "whatever fails, a load is saved whole or not at all" with scenarios {
+  with_tool(() => {
+    if each(false, true) { expect latefacts("load south").exit_code == 0 }
+    check_all_or_nothing("--warehouse dw load north --customers customers", reads: show_all)
   })
 }

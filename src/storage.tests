@@ -1,0 +1,56 @@
+import sim
+import system { FakeDisk }
+import tasks
+import ./loader { Input }
+
+// Each sale's id is its customer's key and a number, so a wrong surrogate shows.
+fn disk_with_inputs() -> FakeDisk {
+  header = "sale,date,customer,product,quantity,amount\n"
+  var disk = FakeDisk.new()
+  disk.files["east"] = concat([header, "cy-1,2027-01-03,cy,tea,1,3\n"])
+  disk.files["north"] =
+    concat([header, "ann-1,2027-01-04,Ann,tea,1,3\nbo-1,2027-01-04,bo,tea,1,3\n"])
+  disk.files["south"] =
+    concat([header, "bo-2,2027-01-04,BO,tea,1,3\nann-2,2027-01-04,ann ,tea,1,3\n"])
+  disk.files["customers"] = concat(["customer,name,city,country\nANN,Ann Lee,Leeds,UK\n"])
+  disk
+}
+
+with Fs, Disk, FileInfo, FileControl = disk_with_inputs()
+
+fn load_and_save(files: [Input]) {
+  _ = update("dw", (edit current) => loader.load(edit current, files))
+}
+
+fn has_one_surrogate_for_each_key() -> Bool {
+  saved = Fs.files.get("dw/warehouse.bin") else return false
+  current = bytes.try_decode<Warehouse>(saved) else return false
+  members = current.dimensions.customers.members
+  keys = members.map(member => Text(member.key))
+  Set.of(keys).size == keys.size
+    and current.sales.all((id, fact) => Text(id).starts_with("{keys[fact.customer - 1]}-"))
+    and current.sales.get(warehouse.SaleId("cy-1"))?.customer == 1
+    and members.all(member => member.earlier.is_empty())
+}
+
+test "each key has one surrogate throughout racing loads, crashes and disk failures" {
+  load_and_save([:partition("east")])
+  loads: List<List<Input>> = [
+    [:partition("north"), :partition("south")],
+    [:partition("south"), :feed(:customer, "customers")],
+  ]
+  always(has_one_surrogate_for_each_key, () => {
+    simulate(() => sim.with_crashes(() => {
+      // A load may fail, but the rule still has to hold, and running it again has to finish it.
+      _ = tasks.map(loads, files => load_and_save(files) catch _ {})
+    }))
+
+    Disk.restart(Sim.below(9))
+    for files in loads { load_and_save(files) }
+  })
+
+  current = read("dw")
+  expect current.sales.size == 5
+  expect current.dimensions.customers.members.map(member => member.attributes[0]).sorted()
+    == ["Ann Lee", "Unknown", "Unknown"]
+}
