@@ -62,5 +62,6 @@ pub fn describe_changes(was: Dimension, now: Dimension) -> Text {
 
   added = now.members.size - was.members.size
   waiting = now.members.count(member => not member.is_complete)
-  "{added} new, {filled} filled, {changed} changed, {waiting.with_noun("placeholder", "placeholders")} left"
+  noun = if waiting == 1 { "placeholder" } else { "placeholders" }
+  "{added} new, {filled} filled, {changed} changed, {waiting} {noun} left"
 }

@@ -43,3 +43,10 @@ test "a summary tells a fill from a change" {
   for key in ["a", "b", "d", "e", "f", "g"] { _ = now.receive(NaturalKey(Text(key)), ["York"]) }
   expect describe_changes(was, now) == "3 new, 2 filled, 1 changed, 1 placeholder left"
 }
+
+test "a summary's large numbers are all written alike" {
+  var now = Dimension(["Unknown"])
+  for n in 0..1000 { _ = now.look_up(NaturalKey("{n}")) }
+  expect describe_changes(Dimension(["Unknown"]), now)
+    == "1000 new, 0 filled, 0 changed, 1000 placeholders left"
+}
