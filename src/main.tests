@@ -129,3 +129,91 @@ test "whatever fails, a load is saved whole or not at all" with scenarios {
     check_all_or_nothing("--warehouse dw load north --customers customers", reads: show_all)
   })
 }
+
+// Generated rows use only a few keys, in several spellings, so that they often meet.
+table Spelling | text: Str | key: Str {
+  ann          | "ann"     | "ann"
+  ann_loud     | " ANN"    | "ann"
+  bo           | "Bo "     | "bo"
+  street       | "Straße"  | "strasse"
+  street_loud  | "STRASSE" | "strasse"
+}
+
+type City = leeds | york | unknown
+type Partition = List<(Spelling, Spelling)> where it.size <= 3
+data Load { north: Partition, south: Partition, feed: List<(Spelling, City)> } where feed.size <= 3
+type Loads = List<Load> where it.size <= 4
+
+// Maps each surrogate in a dimension to its key.
+fn keys_by_surrogate(table: Str) -> Map<Text, Text> {
+  var keys = Map<Text, Text>()
+  for row in rows(table) {
+    cells = row.split(',').list()
+    expect keys.get_or_insert(cells[0], cells[1]) == cells[1]
+  }
+
+  expect Set.of(keys.values()).size == keys.size
+  keys
+}
+
+// The model has each sale's keys, and each customer's cities so far. A placeholder has none.
+test "any series of loads matches a simple model" (loads: Loads) with scenarios {
+  with_tool(() => {
+    var sales = List<(Text, Text)>(), cities = Map<Text, List<Text>>(), shown = List<Text>()
+    for load in loads {
+      var next_id = sales.size
+      for at, partition in [load.north, load.south] {
+        var text = Text(sales_header)
+        for (customer, product) in partition {
+          text.add("{next_id},2027-01-04,{customer.text},{product.text},1,2\n")
+          next_id += 1
+        }
+
+        write_file("part{at}", text)
+      }
+
+      feed = load.feed.map(((who, city)) => "{who.text},Unknown,{city.text()},Unknown\n")
+      write_file("feed", customers_header + feed.join(""))
+      disagrees = load.feed.any(a => load.feed.any(b => a.0.key == b.0.key and a.1 != b.1))
+      expect latefacts("load part0 part1 --customers feed").exit_code
+        == if disagrees { 1 } else { 0 }
+      if disagrees { continue }
+
+      for (customer, product) in load.north + load.south {
+        sales.push((customer.key, product.key))
+        _ = cities.get_or_insert(customer.key, [])
+      }
+
+      for (who, city) in load.feed {
+        edit history = cities.get_or_insert(who.key, [])
+        if history.last() != city.text() { history.push(city.text()) }
+      }
+
+      expect rows("customers").map(row => Text(row.cut(',').1 else "")).sorted()
+        == cities.map((key, history) => version_rows(key, history)).flatten().sorted()
+
+      // Earlier sales are as they were, and every sale joins to the members that it named.
+      expect rows("sales").first_items(shown.size) == shown
+      shown = rows("sales")
+      customers = keys_by_surrogate("customers")
+      products = keys_by_surrogate("products")
+      expect sales == shown.map(row => {
+        cells = row.split(',').list()
+        (customers[cells[2]], products[cells[3]])
+      })
+    }
+  })
+}
+
+fn City.text(self) -> Text {
+  if self == :unknown { "Unknown" } else { @name }
+}
+
+// A customer's rows, without their surrogate.
+fn version_rows(key: Str, cities: [Text]) -> List<Text> {
+  if cities.is_empty() { return ["{key},1,placeholder,Unknown,Unknown,Unknown"] }
+  List.filled_by(cities.size, at => {
+    status = if at == cities.size - 1 { "complete" } else { "superseded" }
+    "{key},{at + 1},{status},Unknown,{cities[at]},Unknown"
+  })
+}
