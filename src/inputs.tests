@@ -61,3 +61,8 @@ test "a feed may repeat a member, but not disagree with itself" {
     problem: "the header has no column named product",
   }
 }
+
+test "a header that's malformed or names a column twice is refused" {
+  expect batches("\"sale,date\n", 1) fails BadRow { line: 1, problem: "a quote isn't closed" }
+  expect batches("SALE,{header}", 1) fails BadRow { line: 1, .. }
+}

@@ -54,3 +54,14 @@ test "each key has one surrogate throughout racing loads, crashes and disk failu
   expect current.dimensions.customers.members.map(member => member.attributes[0]).sorted()
     == ["Ann Lee", "Unknown", "Unknown"]
 }
+
+test "a saved warehouse that gives one key two surrogates isn't trusted" {
+  load_and_save([:partition("east"), :partition("north")])
+  saved = io.read("dw/warehouse.bin")
+
+  // A rename that keeps the keys apart can be read, so it's the shared key that's refused.
+  io.save("dw/warehouse.bin", saved.replace("bo", "di"))
+  expect read("dw").sales.size == 3
+  io.save("dw/warehouse.bin", saved.replace("bo-1", "cy-2").replace("bo", "cy"))
+  expect read("dw") fails Unreadable.damaged
+}
