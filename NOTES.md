@@ -17,3 +17,24 @@
 4. Keys that differ only in surrounding spaces or letter case are the same key.
 5. No sale is lost or counted twice. None has to wait for its customer or product.
 6. A load is saved whole or not at all, even if it's killed or another load runs beside it.
+
+## Other rules
+- Surrogates count from 1 in each dimension, with no gaps. Which new key gets which number depends on
+  the race. Sales are kept in the order of the command line's files.
+- A key is stored and shown in its normalised form. Case follows Unicode's full folding, so "Straße"
+  is "STRASSE", and Turkish's ı and İ are distinct from i and I. Inner spaces, leading zeros and how an
+  accent is encoded all count.
+- A blank key or sale id is a bad row. One bad row refuses the whole load.
+- A sale's id is trimmed, and its case counts. A sale that's the same as a loaded one is skipped, and
+  a different sale with a loaded id is a bad row.
+- A feed says what its members are now. It may repeat a member, but two rows that disagree about one
+  are bad. Members that it leaves out stay as they are. Feeds have no dates, so loading an old feed
+  after a newer one opens new versions with the old attributes.
+- Attributes are stored exactly as written, even if they're blank or "Unknown".
+- Files are UTF-8, with a header. Columns are found by name in any case, and extra ones are ignored.
+- A date is YYYY-MM-DD. A quantity is whole, and an amount has at most two decimal places and is never
+  rounded. Both may be zero or negative, as for a return.
+- A summary compares the warehouse before and after. So a placeholder that's made and filled in the
+  same load counts as new, and not as filled.
+- A load waits for any other load of the same warehouse. `show` doesn't wait, and prints what was last
+  saved.
