@@ -38,3 +38,5 @@
   same load counts as new, and not as filled.
 - A load waits for any other load of the same warehouse. `show` doesn't wait, and prints what was last
   saved.
+- A damaged warehouse is refused, and never replaced. One that the first release saved has no checksum.
+  It's still read, and the next load adds one. The first release can't read it after that.

@@ -63,7 +63,7 @@ These hold for the warehouse in memory.
 - The dimensions that come back from a load's owner task have kept every earlier surrogate, and each
   new sale's surrogates exist. The proof about sales relies on both checks.
 - A saved warehouse has one surrogate for each key, and members for every sale, or it's reported as
-  damaged. It has no checksum.
+  damaged. So is one whose checksum doesn't match.
 
 ## What's only tested
 - That racing workers get answers which match some sequential order, and that each row of a file

@@ -86,7 +86,10 @@ test "a damaged warehouse is reported, and never replaced" with scenarios {
     expect latefacts("show sales") == failure(2, "dw: nothing has been loaded here")
     expect latefacts("load north").exit_code == 0
     saved = read_file_bytes("dw/warehouse.bin") else panic("the load saved it")
-    damaged = saved[..each(0, saved.size / 2, saved.size - 1)]
+
+    // Nothing but the checksum can tell that a sale's id has changed.
+    damaged =
+      each(saved[..0], saved[..saved.size / 2], saved[..saved.size - 1], saved.replace("n1", "n3"))
     write_file("dw/warehouse.bin", damaged)
 
     expect latefacts("load south") == failure(2, "dw: the warehouse is damaged")

@@ -1,6 +1,6 @@
 // Keeps a warehouse in a folder. It's all in one file, so a load is saved whole or not at all.
-import bytes
 import io
+import ./saved_file
 import ./warehouse { Warehouse }
 
 pub type Unreadable = missing | damaged
@@ -12,7 +12,7 @@ pub fn read(folder: Path) -> Warehouse {
     fail Unreadable.missing
   }
 
-  bytes.try_decode<Warehouse>(saved) else fail Unreadable.damaged
+  saved_file.decode(saved) else fail Unreadable.damaged
 }
 
 // Saves the warehouse if `change` succeeds, and starts a new one if the folder has none. Other runs
@@ -22,6 +22,6 @@ pub fn update<T, E>(folder: Path, change: fn(edit Warehouse) -> T fails E) -> T 
   _lock = io.lock("{folder}/")
   var current = read(folder) catch Unreadable(:missing) { Warehouse() }
   outcome = change(edit current)
-  io.save(file_in(folder), bytes.encode(current))
+  io.save(file_in(folder), saved_file.encode(current))
   outcome
 }

@@ -1,3 +1,4 @@
+import crc
 import sim
 import system { FakeDisk }
 import tasks
@@ -24,7 +25,7 @@ fn load_and_save(files: [Input]) {
 
 fn has_one_surrogate_for_each_key() -> Bool {
   saved = Fs.files.get("dw/warehouse.bin") else return false
-  current = bytes.try_decode<Warehouse>(saved) else return false
+  current = saved_file.decode(saved) else return false
   members = current.dimensions.customers.members
   keys = members.map(member => Text(member.key))
   Set.of(keys).size == keys.size
@@ -55,13 +56,19 @@ test "each key has one surrogate throughout racing loads, crashes and disk failu
     == ["Ann Lee", "Unknown", "Unknown"]
 }
 
+// Saves edited bytes with a checksum that fits them, as a faulty writer would.
+fn save_with_new_checksum(edited: [u8]) {
+  contents = edited[..edited.size - 4]
+  io.save("dw/warehouse.bin", concat([contents, crc.crc32(0, contents).le_bytes()]))
+}
+
 test "a saved warehouse that gives one key two surrogates isn't trusted" {
   load_and_save([:partition("east"), :partition("north")])
   saved = io.read("dw/warehouse.bin")
 
   // A rename that keeps the keys apart can be read, so it's the shared key that's refused.
-  io.save("dw/warehouse.bin", saved.replace("bo", "di"))
+  save_with_new_checksum(saved.replace("bo", "di"))
   expect read("dw").sales.size == 3
-  io.save("dw/warehouse.bin", saved.replace("bo-1", "cy-2").replace("bo", "cy"))
+  save_with_new_checksum(saved.replace("bo-1", "cy-2").replace("bo", "cy"))
   expect read("dw") fails Unreadable.damaged
 }
