@@ -34,14 +34,28 @@ pub type Dimension {
     member.is_complete or (member.attributes == @defaults and member.earlier.is_empty())
   }
 
-  // No member is removed or renumbered, or becomes a placeholder again.
-  claim every method {
-    @members.size >= (old @members).size and every at, was in old @members {
-      @members[at].key == was.key and (@members[at].is_complete or not was.is_complete)
-    }
-  }
+  claim every method { loses_nothing(old self, self) }
 
 pub Dimension is Bytes
+
+// No member is removed or renumbered, becomes a placeholder again or loses a version, and no
+// placeholder is filled by opening a version.
+pub spec fn loses_nothing(was: Dimension, now: Dimension) -> Bool {
+  now.defaults == was.defaults
+    and now.members.size >= was.members.size
+    and every at, member in was.members { keeps_history(member, now.members[at]) }
+    and every at in was.members.size..now.members.size { now.members[at].earlier.is_empty() }
+}
+
+spec fn keeps_history(was: Member, now: Member) -> Bool {
+  now.key == was.key
+    and if was.is_complete {
+      now.is_complete
+        and (was.earlier + [was.attributes]).is_prefix_of(now.earlier + [now.attributes])
+    } else {
+      now.earlier.is_empty()
+    }
+}
 
 // No customer or product is ever listed under two surrogates.
 pub proof fn no_key_has_two_members(dimension: Dimension, a: Size, b: Size) {
@@ -78,7 +92,7 @@ pub fn Dimension.receive(edit self, key: NaturalKey, attributes: Attributes) -> 
   claim if (old @surrogates).get(key) is some(known) {
     result == known
       and @members.size == (old @members).size
-      and @members[known - 1] == after_arrival((old @members)[known - 1], attributes)
+      and is_after_arrival(@members[known - 1], (old @members)[known - 1], attributes)
   } else {
     @members == old @members + [Member { key, attributes, earlier: [], is_complete: true }]
   }
@@ -98,12 +112,42 @@ pub fn Dimension.receive(edit self, key: NaturalKey, attributes: Attributes) -> 
   surrogate
 }
 
-spec fn after_arrival(was: Member, attributes: Attributes) -> Member {
+spec fn is_after_arrival(now: Member, was: Member, attributes: Attributes) -> Bool {
   if not was.is_complete {
-    Member { ..was, attributes, is_complete: true }
+    now == Member { ..was, attributes, is_complete: true }
   } else if was.attributes == attributes {
-    was
+    now == was
   } else {
-    Member { ..was, attributes, earlier: was.earlier + [was.attributes] }
+    now == Member { ..was, attributes, earlier: now.earlier }
+      and now.earlier == was.earlier + [was.attributes]
   }
+}
+
+// Returns whether one load could have turned `was` into this. A load may look up any keys, but each
+// member arrives at most once.
+pub fn Dimension.follows(self, was: Dimension) -> Bool {
+  claim if result { loses_nothing(was, self) }
+  claim result
+    == (@defaults == was.defaults
+      and @members.size >= was.members.size
+      and every at, now in @members {
+        if was.members.get(at) is some(member) {
+          now == member or is_after_arrival(now, member, now.attributes)
+        } else {
+          now.earlier.is_empty()
+        }
+      })
+
+  @defaults == was.defaults
+    and @members.size >= was.members.size
+    and every at, member in was.members { @members[at].follows(member) }
+    and @members[was.members.size..].all(member => member.earlier.is_empty())
+}
+
+fn Member.follows(self, was: Member) -> Bool {
+  if @key != was.key { return false }
+  if not was.is_complete { return @earlier.is_empty() }
+  if not @is_complete { return false }
+  if @attributes == was.attributes { return @earlier == was.earlier }
+  @earlier == was.earlier + [was.attributes]
 }

@@ -38,3 +38,37 @@ test "a real member whose attributes are the defaults isn't a placeholder" {
   _ = customers.receive(ann, ["York"])
   expect customers.members == [complete(ann, "York", earlier: [["Unknown"]])]
 }
+
+// Ann is the only member, and has arrived once for each city. With no city, she's a placeholder.
+fn ann_in(cities: Str) -> Dimension {
+  var customers = Dimension(["Unknown"])
+  _ = customers.look_up(ann)
+  for city in cities.words() { _ = customers.receive(ann, [Text(city)]) }
+  customers
+}
+
+fn can_follow(was: Str, now: Str) -> Bool { ann_in(now).follows(ann_in(was)) }
+
+test can_follow {
+  "", ""                          => true
+  "", "Leeds"                     => true
+  "", "Unknown"                   => true
+  "Leeds", "Leeds"                => true
+  "Leeds", "Leeds York"           => true
+  "Leeds York", "Leeds York Hull" => true
+  "Leeds", ""                     => false  // She's a placeholder again.
+  "Unknown", ""                   => false
+  "", "Unknown Leeds"             => false  // She was filled by opening a version.
+  "Leeds", "York"                 => false  // Her version was overwritten.
+  "Leeds York", "York"            => false  // Her earlier version was lost.
+  "Leeds York", "Leeds"           => false
+  "Leeds York", "Hull York"       => false
+  "Leeds York", "Hull York Bath"  => false
+}
+
+test "a new member has no earlier version, and the defaults stay as they are" {
+  empty = Dimension(["Unknown"])
+  expect ann_in("").follows(empty) and ann_in("Leeds").follows(empty)
+  expect not ann_in("Unknown Leeds").follows(empty)
+  expect not Dimension(["None"]).follows(empty)
+}

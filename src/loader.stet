@@ -20,9 +20,12 @@ data KeyedSale { line: Int, id: SaleId, fact: Fact }
 // Returns how many sales were skipped because they'd been loaded already. After a failure, the
 // warehouse may hold part of the load, and mustn't be saved.
 pub fn load(edit warehouse: Warehouse, files: [Input]) -> Int {
+  // With two feeds for one dimension, the order of a member's versions would depend on the race.
+  require Kind.all.all(kind => files.count(file => file is :feed(fed, _) and fed == kind) <= 1)
+
   (sales_by_file, dimensions) = run_workers(warehouse.dimensions, files)
 
-  // allow(slow-guard): checking that no member was renumbered takes one pass for each load.
+  // allow(slow-guard): checking what became of each member takes one pass for each load.
   warehouse.update_dimensions(dimensions)
 
   // Sales are added in the order of their files, so that their order doesn't depend on the race.

@@ -11,6 +11,7 @@ fn printed(warehouse: Warehouse, table: Table) -> Text {
 test "tables have a row for each version and each sale" {
   var dimensions = Dimensions(), loaded = Warehouse()
   customer = dimensions.customers.receive(NaturalKey("c1"), ["Lee, Ann", "Leeds", "UK"])
+  loaded.update_dimensions(dimensions)
   _ = dimensions.customers.receive(NaturalKey("c1"), ["Lee, Ann", "York", "UK"])
   _ = dimensions.products.receive(NaturalKey("tea"), ["Tea", "Acme", "Drinks"])
   product = dimensions.products.look_up(NaturalKey("jam"))

@@ -1,7 +1,7 @@
 // The star schema: two dimensions, and the sales that point into them.
 import bytes { Bytes }
 import time
-import ./dimension { Dimension, Surrogate }
+import ./dimension { Dimension, Surrogate, loses_nothing }
 
 const default_attribute = "Unknown"
 
@@ -56,6 +56,11 @@ pub type Warehouse { pub readonly dimensions: Dimensions, pub readonly sales: Ma
     }
   }
 
+  claim every method {
+    loses_nothing((old @dimensions).customers, @dimensions.customers)
+      and loses_nothing((old @dimensions).products, @dimensions.products)
+  }
+
 pub Warehouse is Bytes { is_saved = true }
 
 fn has_members_for(dimensions: Dimensions, fact: Fact) -> Bool {
@@ -65,18 +70,13 @@ fn has_members_for(dimensions: Dimensions, fact: Fact) -> Bool {
 
 pub fn Warehouse.new() -> Warehouse { Warehouse { dimensions: Dimensions(), sales: Map() } }
 
-// Takes back the dimensions after a load has worked on a copy of them.
+// Takes back the dimensions after one load has worked on a copy of them.
 pub fn Warehouse.update_dimensions(edit self, take newer: Dimensions) {
-  require keeps_surrogates(@dimensions.customers, newer.customers)
-  require keeps_surrogates(@dimensions.products, newer.products)
+  require newer.customers.follows(@dimensions.customers)
+  require newer.products.follows(@dimensions.products)
   claim identical(@dimensions, old newer) and identical(@sales, old @sales)
 
   @dimensions = newer
-}
-
-fn keeps_surrogates(was: Dimension, now: Dimension) -> Bool {
-  was.members.size <= now.members.size
-    and every at, member in was.members { now.members[at].key == member.key }
 }
 
 pub type Addition = added | already_loaded | conflicts

@@ -24,7 +24,7 @@ test "a sale is loaded once, and can't be moved to another customer" {
 
 test "newer dimensions may add members, but not drop or renumber any" {
   was = dimensions_with(["ann", "bo"]).customers
-  expect keeps_surrogates(was, dimensions_with(["ann", "bo", "cy"]).customers)
-  expect not keeps_surrogates(was, dimensions_with(["ann"]).customers)
-  expect not keeps_surrogates(was, dimensions_with(["bo", "ann"]).customers)
+  expect dimensions_with(["ann", "bo", "cy"]).customers.follows(was)
+  expect not dimensions_with(["ann"]).customers.follows(was)
+  expect not dimensions_with(["bo", "ann"]).customers.follows(was)
 }
