@@ -123,20 +123,23 @@ spec fn is_after_arrival(now: Member, was: Member, attributes: Attributes) -> Bo
   }
 }
 
-// Returns whether one load could have turned `was` into this. A load may look up any keys, but each
-// member arrives at most once.
+// A load may look up any keys, but each member arrives at most once.
+pub spec fn is_after_one_load(now: Dimension, was: Dimension) -> Bool {
+  now.defaults == was.defaults
+    and now.members.size >= was.members.size
+    and every at, member in now.members {
+      if was.members.get(at) is some(before) {
+        member == before or is_after_arrival(member, before, member.attributes)
+      } else {
+        member.earlier.is_empty()
+      }
+    }
+}
+
+// Returns whether one load could have turned `was` into this.
 pub fn Dimension.follows(self, was: Dimension) -> Bool {
+  claim result == is_after_one_load(self, was)
   claim if result { loses_nothing(was, self) }
-  claim result
-    == (@defaults == was.defaults
-      and @members.size >= was.members.size
-      and every at, now in @members {
-        if was.members.get(at) is some(member) {
-          now == member or is_after_arrival(now, member, now.attributes)
-        } else {
-          now.earlier.is_empty()
-        }
-      })
 
   @defaults == was.defaults
     and @members.size >= was.members.size

@@ -1,7 +1,7 @@
 // The one task that changes the dimensions during a load. It handles a request at a time, so two
 // workers that meet a new key at the same moment can't both make a placeholder for it.
 import server/mailbox
-import ./dimension { Attributes, Surrogate }
+import ./dimension { Attributes, Dimension, Surrogate, is_after_one_load }
 import ./natural_key { NaturalKey }
 import ./warehouse { Dimensions, Kind }
 
@@ -16,21 +16,63 @@ pub locked port Owner = mailbox.Mailbox<Request, List<Surrogate>>
 
 // Answers requests until the mailbox is closed, and returns the dimensions as they are then.
 pub fn serve(take dimensions: Dimensions) -> Dimensions {
-  mailbox.serve(Owner, request => match request {
-    :look_up(kind, keys) => look_up_all(edit dimensions.of(kind), keys)
-    :deliver(kind, arrivals) =>
-      arrivals.map(arrival => dimensions.of(kind).receive(arrival.key, arrival.attributes))
-  })
+  // No answer goes stale, whatever requests come after it.
+  claim every answer(_, request) returned reply { is_true_of(result, request, reply) }
 
+  // It answers the request that it was given, and sends that answer back.
+  claim before answer(_, request) {
+    last Owner.next_request returned some((_, received)) and received == request
+  }
+
+  claim before Owner.reply(_, reply) { last answer returned given and given == reply }
+
+  mailbox.serve(Owner, request => answer(edit dimensions, request))
   dimensions
 }
 
-fn look_up_all(edit members: dimension.Dimension, keys: [NaturalKey]) -> List<Surrogate> {
-  claim result.size == keys.size
-  claim every at, key in keys { members.surrogates.get(key) == result[at] }
+fn answer(edit dimensions: Dimensions, request: Request) -> List<Surrogate> {
+  claim is_true_of(dimensions, request, result)
+
+  // Every earlier answer stays true.
+  claim every asked: Request, reply: List<Surrogate> {
+    if is_true_of(old dimensions, asked, reply) { is_true_of(dimensions, asked, reply) }
+  }
+
+  // Only the dimension that it names changes.
+  claim every kind: Kind {
+    match request {
+      :look_up(named, keys) if named == kind =>
+        only_adds_placeholders((old dimensions).of(kind), dimensions.of(kind), keys)
+      :deliver(named, arrivals) if named == kind =>
+        takes_in((old dimensions).of(kind), dimensions.of(kind), arrivals)
+      else => identical(dimensions.of(kind), (old dimensions).of(kind))
+    }
+  }
+
+  match request {
+    :look_up(kind, keys) => look_up_all(edit dimensions.of(kind), keys)
+    :deliver(kind, arrivals) => receive_all(edit dimensions.of(kind), arrivals)
+  }
+}
+
+fn look_up_all(edit members: Dimension, keys: [NaturalKey]) -> List<Surrogate> {
+  claim are_surrogates_of(members, keys, result)
+  claim only_adds_placeholders(old members, members, keys)
 
   var surrogates = List<Surrogate>()
   for key in keys { surrogates.push(members.look_up(key)) }
+  surrogates
+}
+
+fn receive_all(edit members: Dimension, arrivals: [Arrival]) -> List<Surrogate> {
+  claim have_arrived(members, arrivals, result)
+  claim takes_in(old members, members, arrivals)
+
+  var surrogates = List<Surrogate>()
+  for arrival in arrivals {
+    surrogates.push(members.receive(arrival.key, arrival.attributes))
+  }
+
   surrogates
 }
 
@@ -42,4 +84,55 @@ pub fn look_up(kind: Kind, take keys: List<NaturalKey>) -> List<Surrogate> {
 // Hands over real members, and returns their surrogates.
 pub fn deliver(kind: Kind, take arrivals: List<Arrival>) -> List<Surrogate> {
   mailbox.call(Owner, :deliver(kind, arrivals))
+}
+
+// Whether the reply has the surrogate that these dimensions have for each item in the request, and
+// each member that it delivered is complete.
+spec fn is_true_of(dimensions: Dimensions, request: Request, reply: [Surrogate]) -> Bool {
+  match request {
+    :look_up(kind, keys) => are_surrogates_of(dimensions.of(kind), keys, reply)
+    :deliver(kind, arrivals) => have_arrived(dimensions.of(kind), arrivals, reply)
+  }
+}
+
+spec fn are_surrogates_of(members: Dimension, keys: [NaturalKey], surrogates: [Surrogate]) -> Bool {
+  surrogates.size == keys.size
+    and every at, key in keys { members.surrogates.get(key) == surrogates[at] }
+}
+
+spec fn have_arrived(dimension: Dimension, arrivals: [Arrival], surrogates: [Surrogate]) -> Bool {
+  surrogates.size == arrivals.size and every at, arrival in arrivals {
+    dimension.surrogates.get(arrival.key) == surrogates[at]
+      and dimension.members[surrogates[at] - 1].is_complete
+  }
+}
+
+spec fn only_adds_placeholders(was: Dimension, now: Dimension, keys: [NaturalKey]) -> Bool {
+  was.members.is_prefix_of(now.members) and every at in was.members.size..now.members.size {
+    not now.members[at].is_complete and keys.has(now.members[at].key)
+  }
+}
+
+// Only the delivered members change. If none is there twice, each has the attributes that it came
+// with, and any placeholder of theirs was filled in place.
+spec fn takes_in(was: Dimension, now: Dimension, arrivals: [Arrival]) -> Bool {
+  now.members.size >= was.members.size
+    and every at, member in now.members {
+      was.members.get(at) == member
+        or (member.is_complete and arrivals.any(arrival => arrival.key == member.key))
+    }
+    and if has_each_key_once(arrivals) {
+      is_after_one_load(now, was) and every arrival in arrivals { has_arrival(now, arrival) }
+    }
+}
+
+spec fn has_each_key_once(arrivals: [Arrival]) -> Bool {
+  every b in 0..arrivals.size {
+    every a in 0..b { arrivals[a].key != arrivals[b].key }
+  }
+}
+
+spec fn has_arrival(dimension: Dimension, arrival: Arrival) -> Bool {
+  dimension.surrogates.get(arrival.key) is some(surrogate)
+    and dimension.members[surrogate - 1].attributes == arrival.attributes
 }
