@@ -21,20 +21,42 @@ pub data Sale {
 
 const sale_columns: List<Text> = ["sale", "date", "customer", "product", "quantity", "amount"]
 
-// Passes a partition's sales to `handle` in order, at most `batch_size` at a time.
-pub fn each_batch_of_sales<E>(text: Str, batch_size: Size, handle: fn(take List<Sale>) fails E) {
-  require batch_size > 0
+// The sales in a partition that haven't been read yet.
+pub type Partition { rows: Rows }
 
-  var rows = Rows(text, sale_columns), batch = List<Sale>()
-  while rows.next() {
-    batch.push(rows.sale())
-    if batch.size == batch_size { handle(replace(edit batch, [])) }
+pub fn Partition.new(text: Str) -> Partition { Partition { rows: Rows(text, sale_columns) } }
+
+// Returns the next `size` sales in order, or all that are left if that's fewer.
+pub fn Partition.next_batch(edit self, size: Size) -> List<Sale> {
+  claim if succeeds { result.size == size or Rows.next returned false }
+  claim if succeeds {
+    every Rows.sale(_) returned sale { result.has(sale) }
   }
 
-  if not batch.is_empty() { handle(batch) }
+  claim if succeeds {
+    every sale in result { Rows.sale returned sale }
+  }
+
+  // No row is skipped.
+  claim if succeeds { result.size == Rows.sale.calls.size }
+  claim if succeeds {
+    result.size == Rows.next.calls.count(call => call.result == true)
+  }
+
+  var batch = List<Sale>()
+  while batch.size < size and @rows.next() { batch.push(@rows.sale()) }
+  batch
 }
 
 fn Rows.sale(self) -> Sale {
+  claim if succeeds {
+    @reader.get("customer") is some(cell) and natural_key.normalise(cell) == result.customer
+  }
+
+  claim if succeeds {
+    @reader.get("product") is some(cell) and natural_key.normalise(cell) == result.product
+  }
+
   id = unicode.trim(@cell("sale"))
   if id.is_empty() { fail @bad("the sale is blank") }
   date = time.Date.read(@cell("date").trim()) else fail @bad("the date isn't like 2027-01-31")

@@ -1,9 +1,12 @@
 const header = "sale,date,customer,product,quantity,amount\n"
 
 fn batches(text: Str, batch_size: Size) -> List<List<Sale>> {
-  var all = List<List<Sale>>()
-  each_batch_of_sales(text, batch_size, batch => all.push(batch))
-  all
+  var partition = Partition(text), all = List<List<Sale>>()
+  loop {
+    batch = partition.next_batch(batch_size)
+    if batch.is_empty() { return all }
+    all.push(batch)
+  }
 }
 
 // Returns the first sale's fields, or what's wrong with the file.

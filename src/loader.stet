@@ -4,8 +4,9 @@ import cores
 import io
 import tasks
 import server/mailbox
+import ./dimension { Surrogate }
 import ./inputs { BadRow, Sale }
-import ./owner { Owner }
+import ./owner { Owner, Request }
 import ./warehouse { Dimensions, Fact, Kind, SaleId, Warehouse }
 
 // How many rows a worker sends to the owner in one request.
@@ -23,6 +24,25 @@ pub fn load(edit warehouse: Warehouse, files: [Input]) -> Int {
   // With two feeds for one dimension, the order of a member's versions would depend on the race.
   require Kind.all.all(kind => files.count(file => file is :feed(fed, _) and fed == kind) <= 1)
 
+  // Every file is worked through, and each sale in them is loaded, with the surrogates of the keys
+  // that its row named.
+  claim if succeeds {
+    every file in files { work_through(file) returned _ }
+  }
+
+  claim if succeeds { is_any_reply_misdelivered() or are_all_loaded(warehouse) }
+
+  // Each row counts once, as new or as skipped, so there's no sale that wasn't in a file.
+  claim if succeeds {
+    warehouse.sales.size + result == old warehouse.sales.size + inputs.Rows.sale.calls.size
+  }
+
+  claim if succeeds {
+    every id, _ in warehouse.sales {
+      (old warehouse.sales).has(id) or any inputs.Rows.sale(_) returned sale { sale.id == id }
+    }
+  }
+
   (sales_by_file, dimensions) = run_workers(warehouse.dimensions, files)
 
   // allow(slow-guard): checking what became of each member takes one pass for each load.
@@ -30,15 +50,50 @@ pub fn load(edit warehouse: Warehouse, files: [Input]) -> Int {
 
   // Sales are added in the order of their files, so that their order doesn't depend on the race.
   var repeated_sales = 0
+  spec all = sales_by_file
+  spec was = warehouse
   for at, sales in take sales_by_file {
-    for sale in take sales {
-      match warehouse.add_sale(sale.id, sale.fact) {
-        :added => {}
-        :already_loaded => repeated_sales += 1
-        :conflicts => {
-          row = BadRow { line: sale.line, problem: "there's already a different sale with this id" }
-          fail BadInput { file: files[at].path(), row }
-        }
+    invariant identical(warehouse.dimensions, was.dimensions)
+    invariant every done in 0..at {
+      every sale in all[done] { warehouse.sales.get(sale.id) == sale.fact }
+    }
+
+    invariant warehouse.sales.size + repeated_sales
+      == was.sales.size + all[..at].sum(done => done.size)
+    invariant every id, _ in warehouse.sales {
+      was.sales.has(id) or any inputs.Rows.sale(_) returned sale { sale.id == id }
+    }
+
+    repeated_sales += add_sales(edit warehouse, sales, files[at])
+  }
+
+  repeated_sales
+}
+
+// Returns how many of them had been loaded already.
+fn add_sales(edit warehouse: Warehouse, take sales: List<KeyedSale>, file: Input) -> Int {
+  claim identical(warehouse.dimensions, old warehouse.dimensions)
+  claim every id, fact in old warehouse.sales { warehouse.sales.get(id) == fact }
+  claim if succeeds {
+    every sale in old sales { warehouse.sales.get(sale.id) == sale.fact }
+  }
+
+  claim if succeeds {
+    warehouse.sales.size + result == old warehouse.sales.size + (old sales).size
+  }
+
+  claim every id, _ in warehouse.sales {
+    (old warehouse.sales).has(id) or any sale in old sales { sale.id == id }
+  }
+
+  var repeated_sales = 0
+  for sale in take sales {
+    match warehouse.add_sale(sale.id, sale.fact) {
+      :added => {}
+      :already_loaded => repeated_sales += 1
+      :conflicts => {
+        row = BadRow { line: sale.line, problem: "there's already a different sale with this id" }
+        fail BadInput { file: file.path(), row }
       }
     }
   }
@@ -53,6 +108,27 @@ fn Input.path(self) -> Path {
 }
 
 fn run_workers(dimensions: Dimensions, files: [Input]) -> (List<List<KeyedSale>>, Dimensions) {
+  claim if succeeds {
+    every file in files { work_through(file) returned _ }
+  }
+
+  claim if succeeds { is_any_reply_misdelivered() or replies_fit(result.1) }
+  claim if succeeds and replies_fit(result.1) {
+    every inputs.Rows.sale(_) returned sale {
+      any sales in result.0 {
+        any keyed in sales { stands_for(keyed, sale, result.1) }
+      }
+    }
+  }
+
+  claim if succeeds {
+    every sales in result.0 { were_all_read(sales) }
+  }
+
+  claim if succeeds {
+    result.0.sum(sales => sales.size) == inputs.Rows.sale.calls.size
+  }
+
   with Owner = mailbox.new() {
     // The workers have to come first, since only main's own task can start cores. If one of them
     // fails, the others and the owner are canceled.
@@ -69,22 +145,61 @@ fn run_workers(dimensions: Dimensions, files: [Input]) -> (List<List<KeyedSale>>
 
 // Returns a partition's sales. A feed has none, and its members go straight to the owner.
 fn work_through(file: Input) -> List<KeyedSale> {
+  claim if succeeds { inputs.Rows.next returned false }
+  claim if succeeds {
+    were_all_read(result) and result.size == inputs.Rows.sale.calls.size
+  }
+
+  claim every dimensions: Dimensions {
+    if succeeds and replies_fit(dimensions) { has_all_that_were_read(result, dimensions) }
+  }
+
   text = io.read_text(file.path())
-  var sales = List<KeyedSale>()
   match file {
-    :partition(_) =>
-      inputs.each_batch_of_sales(text, batch_size, batch => sales.append(with_surrogates(batch)))
-    :feed(kind, _) => for batch in inputs.read_feed(text, kind).chunks(batch_size) {
-      _ = owner.deliver(kind, copy batch)
+    :partition(_) => keyed_sales(text)
+    :feed(kind, _) => {
+      deliver_feed(text, kind)
+      []
     }
   } catch BadRow(row) {
     fail BadInput { file: file.path(), row }
   }
+}
 
-  sales
+fn keyed_sales(text: Str) -> List<KeyedSale> {
+  claim if succeeds { inputs.Rows.next returned false }
+  claim if succeeds {
+    were_all_read(result) and result.size == inputs.Rows.sale.calls.size
+  }
+
+  claim every dimensions: Dimensions {
+    if succeeds and replies_fit(dimensions) { has_all_that_were_read(result, dimensions) }
+  }
+
+  var partition = inputs.Partition(text), sales = List<KeyedSale>()
+  loop {
+    invariant were_all_read(sales) and sales.size == inputs.Rows.sale.calls.size
+    invariant every dimensions: Dimensions {
+      if replies_fit(dimensions) { has_all_that_were_read(sales, dimensions) }
+    }
+
+    batch = partition.next_batch(batch_size)
+    if batch.is_empty() { return sales }
+    sales.append(with_surrogates(batch))
+  }
 }
 
 fn with_surrogates(sales: [Sale]) -> List<KeyedSale> {
+  claim if succeeds {
+    result.size == sales.size and every at, sale in sales { result[at].id == sale.id }
+  }
+
+  claim every dimensions: Dimensions {
+    if succeeds and replies_fit(dimensions) {
+      every at, sale in sales { stands_for(result[at], sale, dimensions) }
+    }
+  }
+
   customers = owner.look_up(:customer, sales.map(sale => sale.customer))
   products = owner.look_up(:product, sales.map(sale => sale.product))
   List.filled_by(sales.size, at => {
@@ -92,4 +207,58 @@ fn with_surrogates(sales: [Sale]) -> List<KeyedSale> {
     fact = Fact { date, customer: customers[at], product: products[at], quantity, amount }
     KeyedSale { line, id, fact }
   })
+}
+
+fn deliver_feed(text: Str, kind: Kind) {
+  for batch in inputs.read_feed(text, kind).chunks(batch_size) {
+    _ = owner.deliver(kind, copy batch)
+  }
+}
+
+// Whether a worker got a reply that the owner never gave to that request. A proof can't follow a
+// message from one task to another, so ruling this out is left to the tests of races.
+spec fn is_any_reply_misdelivered() -> Bool {
+  any mailbox.call<Request, List<Surrogate>>(_, request, _) returned reply {
+    every owner.answer(_, asked) returned given { asked != request or given != reply }
+  }
+}
+
+// A worker never sees the dimensions, so its claims are about any that its replies are true of.
+spec fn replies_fit(dimensions: Dimensions) -> Bool {
+  every mailbox.call<Request, List<Surrogate>>(_, request, _) returned reply {
+    owner.is_true_of(dimensions, request, reply)
+  }
+}
+
+spec fn are_all_loaded(warehouse: Warehouse) -> Bool {
+  every inputs.Rows.sale(_) returned sale {
+    warehouse.sales.get(sale.id) is some(fact) and records(fact, sale, warehouse.dimensions)
+  }
+}
+
+// Whether the fact is the row's, and its surrogates lead to the members that the row named.
+spec fn records(fact: Fact, sale: Sale, dimensions: Dimensions) -> Bool {
+  opaque
+
+  dimensions.customers.members.get(fact.customer - 1)?.key == sale.customer
+    and dimensions.products.members.get(fact.product - 1)?.key == sale.product
+    and fact.date == sale.date
+    and fact.quantity == sale.quantity
+    and fact.amount == sale.amount
+}
+
+spec fn stands_for(keyed: KeyedSale, sale: Sale, dimensions: Dimensions) -> Bool {
+  keyed.id == sale.id and keyed.line == sale.line and records(keyed.fact, sale, dimensions)
+}
+
+spec fn has_all_that_were_read(sales: [KeyedSale], dimensions: Dimensions) -> Bool {
+  every inputs.Rows.sale(_) returned sale {
+    any keyed in sales { stands_for(keyed, sale, dimensions) }
+  }
+}
+
+spec fn were_all_read(sales: [KeyedSale]) -> Bool {
+  every keyed in sales {
+    any inputs.Rows.sale(_) returned sale { sale.id == keyed.id }
+  }
 }

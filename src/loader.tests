@@ -73,9 +73,9 @@ fn SeenPairs.is_one_to_one(self) -> Bool {
 fn work_in_view(file: Input) {
   text = io.read_text(file.path())
   match file {
-    :partition(_) => inputs.each_batch_of_sales(text, 1, batch => {
-      Sightings.add(batch[0].customer, with_surrogates(batch)[0].fact.customer)
-    })
+    :partition(_) => for sale in inputs.Partition(text).next_batch(9) {
+      Sightings.add(sale.customer, with_surrogates([sale])[0].fact.customer)
+    }
     :feed(kind, _) => for arrival in inputs.read_feed(text, kind) {
       Sightings.add(arrival.key, owner.deliver(kind, [arrival])[0])
     }

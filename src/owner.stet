@@ -88,7 +88,7 @@ pub fn deliver(kind: Kind, take arrivals: List<Arrival>) -> List<Surrogate> {
 
 // Whether the reply has the surrogate that these dimensions have for each item in the request, and
 // each member that it delivered is complete.
-spec fn is_true_of(dimensions: Dimensions, request: Request, reply: [Surrogate]) -> Bool {
+pub spec fn is_true_of(dimensions: Dimensions, request: Request, reply: [Surrogate]) -> Bool {
   match request {
     :look_up(kind, keys) => are_surrogates_of(dimensions.of(kind), keys, reply)
     :deliver(kind, arrivals) => have_arrived(dimensions.of(kind), arrivals, reply)
