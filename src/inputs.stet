@@ -70,10 +70,19 @@ fn Rows.sale(self) -> Sale {
 // Returns each member that a feed lists, once. A feed says what its members are now, so if two rows
 // disagree about one, there's no telling which is right.
 pub fn read_feed(text: Str, kind: Kind) -> List<Arrival> {
+  claim if succeeds { owner.has_each_key_once(result) }
+  claim if succeeds {
+    every Rows.key(_, _) returned key { result.any(arrival => arrival.key == key) }
+  }
+
   columns = warehouse.attribute_columns(kind)
   var rows = Rows(text, [Text(kind.name)] + columns)
   var arrivals = List<Arrival>(), first_rows = Map<NaturalKey, FirstRow>()
   while rows.next() {
+    invariant every at, arrival in arrivals { first_rows.get(arrival.key)?.arrival == at }
+    invariant every key, first in first_rows { arrivals.get(first.arrival)?.key == key }
+    invariant every Rows.key(_, _) returned key { first_rows.has(key) }
+
     key = rows.key(kind)
     attributes = columns.map(column => Text(rows.cell(column)))
     if first_rows.get(key) is some(first) {

@@ -6,6 +6,7 @@ import tasks
 import server/mailbox
 import ./dimension { Surrogate }
 import ./inputs { BadRow, Sale }
+import ./natural_key { NaturalKey }
 import ./owner { Owner, Request }
 import ./warehouse { Dimensions, Fact, Kind, SaleId, Warehouse }
 
@@ -41,6 +42,11 @@ pub fn load(edit warehouse: Warehouse, files: [Input]) -> Int {
     every id, _ in warehouse.sales {
       (old warehouse.sales).has(id) or any inputs.Rows.sale(_) returned sale { sale.id == id }
     }
+  }
+
+  // No member in a feed is left as a placeholder.
+  claim if succeeds {
+    is_any_reply_misdelivered() or have_all_arrived(warehouse.dimensions)
   }
 
   (sales_by_file, dimensions) = run_workers(warehouse.dimensions, files)
@@ -129,6 +135,8 @@ fn run_workers(dimensions: Dimensions, files: [Input]) -> (List<List<KeyedSale>>
     result.0.sum(sales => sales.size) == inputs.Rows.sale.calls.size
   }
 
+  claim if succeeds and replies_fit(result.1) { have_all_arrived(result.1) }
+
   with Owner = mailbox.new() {
     // The workers have to come first, since only main's own task can start cores. If one of them
     // fails, the others and the owner are canceled.
@@ -145,6 +153,16 @@ fn run_workers(dimensions: Dimensions, files: [Input]) -> (List<List<KeyedSale>>
 
 // Returns a partition's sales. A feed has none, and its members go straight to the owner.
 fn work_through(file: Input) -> List<KeyedSale> {
+  // The file is read to its end, as the kind of file that it was given as.
+  claim if succeeds {
+    any io.read_text(path, _) returned text {
+      match file {
+        :partition(named) => path == named and keyed_sales(text) returned _
+        :feed(kind, named) => path == named and inputs.read_feed(text, kind) returned _
+      }
+    }
+  }
+
   claim if succeeds { inputs.Rows.next returned false }
   claim if succeeds {
     were_all_read(result) and result.size == inputs.Rows.sale.calls.size
@@ -152,6 +170,10 @@ fn work_through(file: Input) -> List<KeyedSale> {
 
   claim every dimensions: Dimensions {
     if succeeds and replies_fit(dimensions) { has_all_that_were_read(result, dimensions) }
+  }
+
+  claim every dimensions: Dimensions {
+    if succeeds and replies_fit(dimensions) { have_all_arrived(dimensions) }
   }
 
   text = io.read_text(file.path())
@@ -210,8 +232,23 @@ fn with_surrogates(sales: [Sale]) -> List<KeyedSale> {
 }
 
 fn deliver_feed(text: Str, kind: Kind) {
-  for batch in inputs.read_feed(text, kind).chunks(batch_size) {
-    _ = owner.deliver(kind, copy batch)
+  claim every dimensions: Dimensions {
+    if succeeds and replies_fit(dimensions) { have_all_arrived(dimensions) }
+  }
+
+  arrivals = inputs.read_feed(text, kind)
+  var delivered = 0
+  while delivered < arrivals.size {
+    invariant 0 <= delivered <= arrivals.size
+    invariant every dimensions: Dimensions {
+      if replies_fit(dimensions) {
+        every at in 0..delivered { is_complete(dimensions, kind, arrivals[at].key) }
+      }
+    }
+
+    end = min(delivered + batch_size, arrivals.size)
+    _ = owner.deliver(kind, copy arrivals[delivered..end])
+    delivered = end
   }
 }
 
@@ -261,4 +298,17 @@ spec fn were_all_read(sales: [KeyedSale]) -> Bool {
   every keyed in sales {
     any inputs.Rows.sale(_) returned sale { sale.id == keyed.id }
   }
+}
+
+spec fn have_all_arrived(dimensions: Dimensions) -> Bool {
+  every inputs.read_feed(_, kind) returned arrivals {
+    every arrival in arrivals { is_complete(dimensions, kind, arrival.key) }
+  }
+}
+
+spec fn is_complete(dimensions: Dimensions, kind: Kind, key: NaturalKey) -> Bool {
+  opaque
+
+  dimensions.of(kind).surrogates.get(key) is some(surrogate)
+    and dimensions.of(kind).members[surrogate - 1].is_complete
 }

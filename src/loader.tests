@@ -1,6 +1,4 @@
 import system { FakeDisk }
-import ./dimension { Surrogate }
-import ./natural_key { NaturalKey }
 import ./owner { Arrival }
 
 const header = "sale,date,customer,product,quantity,amount\n"

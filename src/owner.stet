@@ -126,7 +126,7 @@ spec fn takes_in(was: Dimension, now: Dimension, arrivals: [Arrival]) -> Bool {
     }
 }
 
-spec fn has_each_key_once(arrivals: [Arrival]) -> Bool {
+pub spec fn has_each_key_once(arrivals: [Arrival]) -> Bool {
   every b in 0..arrivals.size {
     every a in 0..b { arrivals[a].key != arrivals[b].key }
   }
