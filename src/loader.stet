@@ -11,7 +11,7 @@ import ./owner { Owner, Request }
 import ./warehouse { Dimensions, Fact, Kind, SaleId, Warehouse }
 
 // How many rows a worker sends to the owner in one request.
-const batch_size = 4096
+pub type BatchSize = Size where it > 0
 
 pub type Input = partition(Path) | feed(Kind, Path)
 pub data BadInput { file: Path, row: BadRow }
@@ -21,7 +21,7 @@ data KeyedSale { line: Int, id: SaleId, fact: Fact }
 
 // Returns how many sales were skipped because they'd been loaded already. After a failure, the
 // warehouse may hold part of the load, and mustn't be saved.
-pub fn load(edit warehouse: Warehouse, files: [Input]) -> Int {
+pub fn load(edit warehouse: Warehouse, files: [Input], batch_size: BatchSize = 4096) -> Int {
   // With two feeds for one dimension, the order of a member's versions would depend on the race.
   require Kind.all.all(kind => files.count(file => file is :feed(fed, _) and fed == kind) <= 1)
 
@@ -49,7 +49,7 @@ pub fn load(edit warehouse: Warehouse, files: [Input]) -> Int {
     is_any_reply_misdelivered() or have_all_arrived(warehouse.dimensions)
   }
 
-  (sales_by_file, dimensions) = run_workers(warehouse.dimensions, files)
+  (sales_by_file, dimensions) = run_workers(warehouse.dimensions, files, batch_size)
 
   // allow(slow-guard): checking what became of each member takes one pass for each load.
   warehouse.update_dimensions(dimensions)
@@ -113,7 +113,11 @@ fn Input.path(self) -> Path {
   }
 }
 
-fn run_workers(dimensions: Dimensions, files: [Input]) -> (List<List<KeyedSale>>, Dimensions) {
+fn run_workers(
+  dimensions: Dimensions,
+  files: [Input],
+  batch_size: BatchSize,
+) -> (List<List<KeyedSale>>, Dimensions) {
   claim if succeeds {
     every file in files { work_through(file) returned _ }
   }
@@ -142,7 +146,7 @@ fn run_workers(dimensions: Dimensions, files: [Input]) -> (List<List<KeyedSale>>
     // fails, the others and the owner are canceled.
     tasks.all(
       () => {
-        sales_by_file = cores.map(files, file => work_through(file))
+        sales_by_file = cores.map(files, file => work_through(file, batch_size))
         Owner.close()
         sales_by_file
       },
@@ -152,7 +156,7 @@ fn run_workers(dimensions: Dimensions, files: [Input]) -> (List<List<KeyedSale>>
 }
 
 // Returns a partition's sales. A feed has none, and its members go straight to the owner.
-fn work_through(file: Input) -> List<KeyedSale> {
+fn work_through(file: Input, batch_size: BatchSize) -> List<KeyedSale> {
   // The file is read to its end, as the kind of file that it was given as.
   claim if succeeds {
     any io.read_text(path, _) returned text {
@@ -178,9 +182,9 @@ fn work_through(file: Input) -> List<KeyedSale> {
 
   text = io.read_text(file.path())
   match file {
-    :partition(_) => keyed_sales(text)
+    :partition(_) => keyed_sales(text, batch_size)
     :feed(kind, _) => {
-      deliver_feed(text, kind)
+      deliver_feed(text, kind, batch_size)
       []
     }
   } catch BadRow(row) {
@@ -188,7 +192,7 @@ fn work_through(file: Input) -> List<KeyedSale> {
   }
 }
 
-fn keyed_sales(text: Str) -> List<KeyedSale> {
+fn keyed_sales(text: Str, batch_size: BatchSize) -> List<KeyedSale> {
   claim if succeeds { inputs.Rows.next returned false }
   claim if succeeds {
     were_all_read(result) and result.size == inputs.Rows.sale.calls.size
@@ -231,7 +235,7 @@ fn with_surrogates(sales: [Sale]) -> List<KeyedSale> {
   })
 }
 
-fn deliver_feed(text: Str, kind: Kind) {
+fn deliver_feed(text: Str, kind: Kind, batch_size: BatchSize) {
   claim every dimensions: Dimensions {
     if succeeds and replies_fit(dimensions) { have_all_arrived(dimensions) }
   }

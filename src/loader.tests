@@ -1,5 +1,4 @@
 import system { FakeDisk }
-import ./owner { Arrival }
 
 const header = "sale,date,customer,product,quantity,amount\n"
 const north = header + "n1,2027-01-04,Ann,tea,1,3\nn2,2027-01-04,bo,jam,1,4\n"
@@ -11,6 +10,8 @@ fn disk_with_inputs() -> FakeDisk {
   disk.files["south"] = copy south.bytes
   disk.files["moved"] = concat([header, "n1,2027-01-04,bo,tea,1,3\n"])
   disk.files["customers"] = concat(["customer,name,city,country\nANN,Ann Lee,Leeds,UK\n"])
+  disk.files["products"] =
+    concat(["product,name,brand,category\nJam,Jam,,\nfig,Fig,,\ntea,Tea,,\n"])
   disk
 }
 
@@ -27,8 +28,9 @@ fn joined(warehouse: Warehouse) -> List<Text> {
 
 test "however partitions and a feed race, each sale joins to its one member" {
   files: List<Input> = [:partition("north"), :partition("south"), :feed(:customer, "customers")]
+  batch_size = each(1, 2, 3)
   var warehouse = Warehouse()
-  expect simulate(only: [], () => load(edit warehouse, files)) == 0
+  expect simulate(only: [], () => load(edit warehouse, files, batch_size)) == 0
   expect joined(warehouse)
     == ["n1 ann Ann Lee tea", "n2 bo Unknown jam", "s1 bo Unknown jam", "s2 ann Ann Lee tea"]
   expect warehouse.dimensions.customers.members.map(member => member.earlier.size) == [0, 0]
@@ -54,44 +56,95 @@ test "a worker that fails stops the load, and leaves nobody waiting" {
   }
 }
 
-// Every pair of a customer's key and a surrogate that any worker has been given.
-locked port Sightings = SeenPairs { add, is_one_to_one, count }
-
-type SeenPairs { pairs: List<(NaturalKey, Surrogate)> = [] }
-
-fn SeenPairs.add(edit self, key: NaturalKey, surrogate: Surrogate) { @pairs.push((key, surrogate)) }
-
-fn SeenPairs.count(self) -> Int { @pairs.size }
-
-fn SeenPairs.is_one_to_one(self) -> Bool {
-  @pairs.all(a => @pairs.all(b => (a.0 == b.0) == (a.1 == b.1)))
+test "a feed fills each of its placeholders, however it's cut into batches" {
+  batch_size = each(1, 2, 3, 4)
+  var warehouse = Warehouse()
+  _ = load(edit warehouse, [:partition("north")])
+  _ = load(edit warehouse, [:feed(:product, "products")], batch_size)
+  expect warehouse.dimensions.products.members.map(
+    member => "{member.key} {member.attributes[0]} {member.earlier.size}"
+  ) == ["tea Tea 0", "jam Jam 0", "fig Fig 0"]
 }
 
-// Works as `work_through` does, but a row at a time, and records each surrogate as it comes.
-fn work_in_view(file: Input) {
-  text = io.read_text(file.path())
-  match file {
-    :partition(_) => for sale in inputs.Partition(text).next_batch(9) {
-      Sightings.add(sale.customer, with_surrogates([sale])[0].fact.customer)
+// Every surrogate that any worker has been given, or has put on a sale.
+locked port Sightings = SeenSurrogates { add, is_one_to_one, count }
+
+data Sighting { kind: Kind, key: NaturalKey, surrogate: Surrogate }
+type SeenSurrogates { all: List<Sighting> = [] }
+
+fn SeenSurrogates.add(edit self, kind: Kind, key: NaturalKey, surrogate: Surrogate) {
+  @all.push(Sighting { kind, key, surrogate })
+}
+
+fn SeenSurrogates.count(self) -> Int { @all.size }
+
+fn SeenSurrogates.is_one_to_one(self) -> Bool {
+  @all.all(a => @all.all(b => a.kind != b.kind or (a.key == b.key) == (a.surrogate == b.surrogate)))
+}
+
+// Passes a worker's request on to the owner, and records the reply.
+fn relay(request: Request) -> List<Surrogate> {
+  reply = mailbox.call(Owner, request) catch e { panic("the owner answers every call: {e}") }
+  match request {
+    :look_up(kind, keys) => for at, key in keys { Sightings.add(kind, key, reply[at]) }
+    :deliver(kind, arrivals) => for at, arrival in arrivals {
+      Sightings.add(kind, arrival.key, reply[at])
     }
-    :feed(kind, _) => for arrival in inputs.read_feed(text, kind) {
-      Sightings.add(arrival.key, owner.deliver(kind, [arrival])[0])
-    }
+  }
+
+  reply
+}
+
+table keys_of_sale(id: Str) -> (Text, Text) {
+  "n1" or "s2" => ("ann", "tea")
+  else         => ("bo", "jam")
+}
+
+// Runs the worker that `load` runs, and records the surrogates on the sales that it returns.
+fn watch_worker(file: Input, batch_size: BatchSize) {
+  for sale in work_through(file, batch_size) {
+    (customer, product) = keys_of_sale(Text(sale.id))
+    Sightings.add(:customer, NaturalKey(customer), sale.fact.customer)
+    Sightings.add(:product, NaturalKey(product), sale.fact.product)
+  }
+}
+
+// Races the workers with a mailbox of their own, whose requests go to `handle`.
+fn race_workers(
+  files: [Input],
+  batch_size: BatchSize,
+  handle: concurrent fn(Request) -> List<Surrogate>,
+) {
+  with Owner = mailbox.new() {
+    tasks.cancel_when(
+      () => { _ = cores.map(files, file => watch_worker(file, batch_size)) },
+      () => mailbox.serve_each(Owner, request => handle(request)),
+    )
   }
 }
 
 test "at every moment of a race, each key has one surrogate of its own"
-    with Sightings = SeenPairs {}, Owner = mailbox.new() {
-  files: List<Input> = [:partition("north"), :partition("south"), :feed(:customer, "customers")]
+    with Sightings = SeenSurrogates {}, Owner = mailbox.new() {
+  files: List<Input> = [
+    :partition("north"),
+    :partition("south"),
+    :feed(:customer, "customers"),
+    :feed(:product, "products"),
+  ]
+  batch_size = each(1, 2)
   always(
     () => Sightings.is_one_to_one(),
     () => simulate(
       only: [],
       () => tasks.cancel_when(
-        () => { _ = cores.map(files, file => work_in_view(file)) },
+        // allow(unused-provider): `relay` is meant to reach the real owner's mailbox.
+        () => race_workers(files, batch_size, request => relay(request)),
         () => { _ = owner.serve(Dimensions()) },
       ),
     ),
   )
-  expect Sightings.count() == 5
+
+  // Each of four sales has two keys, which are seen in a reply and on the sale. The feeds have
+  // four.
+  expect Sightings.count() == 4 * 2 * 2 + 4
 }
