@@ -82,9 +82,12 @@ fn SeenSurrogates.is_one_to_one(self) -> Bool {
   @all.all(a => @all.all(b => a.kind != b.kind or (a.key == b.key) == (a.surrogate == b.surrogate)))
 }
 
-// Passes a worker's request on to the owner, and records the reply.
+// Carries requests from the workers' mailbox to the owner's.
+locked port Tap = mailbox.Mailbox<Request, List<Surrogate>>
+
+// Passes a worker's request on, and records the reply.
 fn relay(request: Request) -> List<Surrogate> {
-  reply = mailbox.call(Owner, request) catch e { panic("the owner answers every call: {e}") }
+  reply = mailbox.call(Tap, request) catch e { panic("the tap answers every call: {e}") }
   match request {
     :look_up(kind, keys) => for at, key in keys { Sightings.add(kind, key, reply[at]) }
     :deliver(kind, arrivals) => for at, arrival in arrivals {
@@ -109,22 +112,28 @@ fn watch_worker(file: Input, batch_size: BatchSize) {
   }
 }
 
-// Races the workers with a mailbox of their own, whose requests go to `handle`.
-fn race_workers(
-  files: [Input],
-  batch_size: BatchSize,
-  handle: concurrent fn(Request) -> List<Surrogate>,
-) {
+fn race_workers(files: [Input], batch_size: BatchSize) {
   with Owner = mailbox.new() {
     tasks.cancel_when(
       () => { _ = cores.map(files, file => watch_worker(file, batch_size)) },
-      () => mailbox.serve_each(Owner, request => handle(request)),
+      () => mailbox.serve_each(Owner, request => relay(request)),
+    )
+  }
+}
+
+fn serve_behind_tap() {
+  with Owner = mailbox.new() {
+    tasks.cancel_when(
+      () => mailbox.serve_each(Tap, request => mailbox.call(Owner, request) catch e {
+        panic("the owner answers every call: {e}")
+      }),
+      () => { _ = owner.serve(Dimensions()) },
     )
   }
 }
 
 test "at every moment of a race, each key has one surrogate of its own"
-    with Sightings = SeenSurrogates {}, Owner = mailbox.new() {
+    with Sightings = SeenSurrogates {}, Tap = mailbox.new() {
   files: List<Input> = [
     :partition("north"),
     :partition("south"),
@@ -136,15 +145,10 @@ test "at every moment of a race, each key has one surrogate of its own"
     () => Sightings.is_one_to_one(),
     () => simulate(
       only: [],
-      () => tasks.cancel_when(
-        // allow(unused-provider): `relay` is meant to reach the real owner's mailbox.
-        () => race_workers(files, batch_size, request => relay(request)),
-        () => { _ = owner.serve(Dimensions()) },
-      ),
+      () => tasks.cancel_when(() => race_workers(files, batch_size), () => serve_behind_tap()),
     ),
   )
 
-  // Each of four sales has two keys, which are seen in a reply and on the sale. The feeds have
-  // four.
+  // Four sales have two keys, each seen in a reply and on the sale. The feeds have four more.
   expect Sightings.count() == 4 * 2 * 2 + 4
 }

@@ -133,7 +133,8 @@ test "whatever fails, a load is saved whole or not at all" with scenarios {
   })
 }
 
-// Generated rows use only a few keys, in several spellings, so that they often meet.
+// Generated rows use only a few keys, in several spellings, so that they often meet. Customers and
+// products use the same ones, so that a mix-up of the two dimensions shows.
 table Spelling | text: Str | key: Str {
   ann          | "ann"     | "ann"
   ann_loud     | " ANN"    | "ann"
@@ -142,81 +143,193 @@ table Spelling | text: Str | key: Str {
   street_loud  | "STRASSE" | "strasse"
 }
 
-type City = leeds | york | unknown
-type Partition = List<(Spelling, Spelling)> where it.size <= 3
-data Load { north: Partition, south: Partition, feed: List<(Spelling, City)> } where feed.size <= 3
+// A member's three attributes. One set is the defaults, and the rest differ from it in one column.
+table Attributes | cells: Str {
+  defaults       | "Unknown,Unknown,Unknown"
+  first          | `"Lee, Ann",Unknown,Unknown`
+  second         | "Unknown,unknown ,Unknown"
+  third          | "Unknown,Unknown,"
+}
+
+// A sale's date, quantity and amount.
+table Terms | date: Str    | measures: Str {
+  usual     | "2027-01-04" | "1,2.00"
+  later     | "9999-12-31" | "1,2.00"
+  returned  | "2027-01-04" | "-3,2.00"
+  refunded  | "2027-01-04" | "1,-0.05"
+}
+
+data Sale { customer: Spelling, product: Spelling, terms: Terms }
+
+// A row has a new sale, or has the id of the latest one, with the same details or with these.
+type Row = new(Sale) | repeat | reuse(Sale)
+type Partition = List<Row> where it.size <= 3
+type Feed = List<(Spelling, Attributes)> where it.size <= 3
+data Load { north: Partition, south: Partition, customers: Feed, products: Feed }
 type Loads = List<Load> where it.size <= 4
 
-// Maps each surrogate in a dimension to its key.
-fn keys_by_surrogate(table: Str) -> Map<Text, Text> {
-  var keys = Map<Text, Text>()
-  for row in rows(table) {
+// Each member's attributes so far. A placeholder has none.
+type Histories = Map<Text, List<Attributes>>
+
+// A sale's id is its position.
+data Model { sales: List<Sale> = [], customers: Histories = Map(), products: Histories = Map() }
+
+fn Sale.joined(self) -> Text {
+  "{@terms.date},{@customer.key},{@product.key},{@terms.measures}"
+}
+
+// Writes a load's files, and takes them into the model. Returns the summary that the load should
+// print, or none if it should be refused.
+fn Model.write_load(edit self, load: Load) -> List<Text>? {
+  was = copy self
+  var repeated = 0, is_refused = false
+  for (name, partition) in [("part0", load.north), ("part1", load.south)] {
+    var text = Text(sales_header)
+    for row in partition {
+      sale = match row {
+        :new(sale) | :reuse(sale) => sale
+        :repeat => @sales.last() else continue
+      }
+
+      if row is :new(_) or @sales.is_empty() { @sales.push(sale) } else { repeated += 1 }
+      id = @sales.size - 1
+      if @sales[id].joined() != sale.joined() { is_refused = true }
+      _ = @customers.get_or_insert(sale.customer.key, [])
+      _ = @products.get_or_insert(sale.product.key, [])
+      text.add(
+        "{id},{sale.terms.date},{sale.customer.text},{sale.product.text},{sale.terms.measures}\n"
+      )
+    }
+
+    write_file(name, text)
+  }
+
+  write_feed(edit @customers, "customers", customers_header, load.customers)
+  write_feed(edit @products, "products", "product,name,brand,category\n", load.products)
+  if is_refused or disagrees(load.customers) or disagrees(load.products) {
+    self = was
+    return none
+  }
+
+  [
+    "sales: {@sales.size - was.sales.size} new, {repeated} already loaded",
+    "customers: {changes(was.customers, @customers)}",
+    "products: {changes(was.products, @products)}",
+  ]
+}
+
+fn write_feed(edit histories: Histories, name: Str, header: Str, feed: Feed) {
+  var text = Text(header)
+  for (member, attributes) in feed {
+    text.add("{member.text},{attributes.cells}\n")
+    edit history = histories.get_or_insert(member.key, [])
+    if history.last() != attributes { history.push(attributes) }
+  }
+
+  write_file(name, text)
+}
+
+fn disagrees(feed: Feed) -> Bool {
+  feed.any(a => feed.any(b => a.0.key == b.0.key and a.1 != b.1))
+}
+
+fn changes(was: Histories, now: Histories) -> Text {
+  filled = was.count((key, history) => history.is_empty() and not now[key].is_empty())
+  changed = was.count((key, history) => not history.is_empty() and now[key] != history)
+  waiting = now.count((_, history) => history.is_empty()).with_noun("placeholder", "placeholders")
+  "{now.size - was.size} new, {filled} filled, {changed} changed, {waiting} left"
+}
+
+// A member's rows, without their surrogate.
+fn version_rows(key: Str, history: [Attributes]) -> List<Text> {
+  if history.is_empty() { return ["{key},1,placeholder,Unknown,Unknown,Unknown"] }
+  List.filled_by(history.size, at => {
+    status = if at == history.size - 1 { "complete" } else { "superseded" }
+    "{key},{at + 1},{status},{history[at].cells}"
+  })
+}
+
+// Compares a dimension with the model's. `keys` has the key of each surrogate that's been shown.
+fn check_dimension(table: Str, histories: Histories, edit keys: Map<Text, Text>) {
+  shown = rows(table)
+  expect shown.map(row => Text(row.cut(',').1 else "")).sorted()
+    == histories.map((key, history) => version_rows(key, history)).flatten().sorted()
+
+  for row in shown {
     cells = row.split(',').list()
     expect keys.get_or_insert(cells[0], cells[1]) == cells[1]
   }
 
+  expect keys.keys() == List.filled_by(histories.size, at => "{at + 1}")
   expect Set.of(keys.values()).size == keys.size
-  keys
 }
 
-// The model has each sale's keys, and each customer's cities so far. A placeholder has none.
-test "any series of loads matches a simple model" (loads: Loads) with scenarios {
+// Returns the load without the rows that would have it refused.
+fn Load.mended(self) -> Load {
+  Load {
+    north: @north.map(row => if row is :reuse(sale) { Row.new(sale) } else { row }),
+    south: @south.map(row => if row is :reuse(sale) { Row.new(sale) } else { row }),
+    customers: first_rows(@customers),
+    products: first_rows(@products),
+  }
+}
+
+fn first_rows(feed: Feed) -> Feed {
+  feed.filter(a => feed.first_where(b => a.0.key == b.0.key)?.1 == a.1)
+}
+
+// A load that's refused is mended and run again.
+fn check_against_model(loads: [Load]) {
   with_tool(() => {
-    var sales = List<(Text, Text)>(), cities = Map<Text, List<Text>>(), shown = List<Text>()
+    var model = Model {}
+    var customers = Map<Text, Text>()
+    var products = Map<Text, Text>()
+    var shown = List<Text>()
     for load in loads {
-      var next_id = sales.size
-      for at, partition in [load.north, load.south] {
-        var text = Text(sales_header)
-        for (customer, product) in partition {
-          text.add("{next_id},2027-01-04,{customer.text},{product.text},1,2\n")
-          next_id += 1
-        }
-
-        write_file("part{at}", text)
+      command = "load part0 part1 --customers customers --products products"
+      var summary = model.write_load(load)
+      if summary is none {
+        saved = read_file_bytes("dw/warehouse.bin")
+        expect latefacts(command).exit_code == 1
+        expect read_file_bytes("dw/warehouse.bin") == saved
+        summary = model.write_load(load.mended())
       }
 
-      feed = load.feed.map(((who, city)) => "{who.text},Unknown,{city.text()},Unknown\n")
-      write_file("feed", customers_header + feed.join(""))
-      disagrees = load.feed.any(a => load.feed.any(b => a.0.key == b.0.key and a.1 != b.1))
-      expect latefacts("load part0 part1 --customers feed").exit_code
-        == if disagrees { 1 } else { 0 }
-      if disagrees { continue }
-
-      for (customer, product) in load.north + load.south {
-        sales.push((customer.key, product.key))
-        _ = cities.get_or_insert(customer.key, [])
-      }
-
-      for (who, city) in load.feed {
-        edit history = cities.get_or_insert(who.key, [])
-        if history.last() != city.text() { history.push(city.text()) }
-      }
-
-      expect rows("customers").map(row => Text(row.cut(',').1 else "")).sorted()
-        == cities.map((key, history) => version_rows(key, history)).flatten().sorted()
+      loaded = latefacts(command)
+      expect loaded.exit_code == 0 and loaded.stdout.lines().map(line => Text(line)) == summary
+      check_dimension("customers", model.customers, edit customers)
+      check_dimension("products", model.products, edit products)
 
       // Earlier sales are as they were, and every sale joins to the members that it named.
-      expect rows("sales").first_items(shown.size) == shown
-      shown = rows("sales")
-      customers = keys_by_surrogate("customers")
-      products = keys_by_surrogate("products")
-      expect sales == shown.map(row => {
-        cells = row.split(',').list()
-        (customers[cells[2]], products[cells[3]])
-      })
+      sales = rows("sales")
+      expect sales.first_items(shown.size) == shown
+      shown = sales
+      expect shown.map(row => {
+        [id, date, customer, product, quantity, amount] =
+          row.split(',').list() else panic("a sale has six cells")
+        "{id},{date},{customers[customer]},{products[product]},{quantity},{amount}"
+      }) == List.filled_by(model.sales.size, id => "{id},{model.sales[id].joined()}")
     }
   })
 }
 
-fn City.text(self) -> Text {
-  if self == :unknown { "Unknown" } else { @name }
+test "any series of loads matches a simple model" (loads: Loads) with scenarios {
+  check_against_model(loads)
 }
 
-// A customer's rows, without their surrogate.
-fn version_rows(key: Str, cities: [Text]) -> List<Text> {
-  if cities.is_empty() { return ["{key},1,placeholder,Unknown,Unknown,Unknown"] }
-  List.filled_by(cities.size, at => {
-    status = if at == cities.size - 1 { "complete" } else { "superseded" }
-    "{key},{at + 1},{status},Unknown,{cities[at]},Unknown"
-  })
+// Generated loads seldom take one member through all of these steps.
+test "a fill and then a change to any one attribute match the model" with scenarios {
+  attributes = each(Attributes.first, :second, :third)
+  sale = Sale { customer: :ann, product: :street, terms: :usual }
+  nothing = Load { north: [], south: [], customers: [], products: [] }
+  check_against_model([
+    Load { ..nothing, north: [:new(sale)], south: [:repeat] },
+    Load { ..nothing, customers: [(:ann_loud, :defaults)], products: [(:street_loud, attributes)] },
+    Load { ..nothing, customers: [(:ann, attributes)], products: [(:street, :defaults)] },
+    Load {
+      ..nothing,
+      north: [:reuse(Sale { ..sale, terms: :refunded })],
+      products: [(:bo, :first)],
+    },
+  ])
 }
