@@ -8,7 +8,7 @@ import ./dimension { Surrogate }
 import ./inputs { BadRow, Sale }
 import ./natural_key { NaturalKey }
 import ./owner { Owner, Request }
-import ./warehouse { Dimensions, Fact, Kind, SaleId, Warehouse }
+import ./warehouse { Dimensions, Fact, Kind, SaleId, Warehouse, keeps_all }
 
 // How many rows a worker sends to the owner in one request.
 pub type BatchSize = Size where it > 0
@@ -24,6 +24,8 @@ data KeyedSale { line: Int, id: SaleId, fact: Fact }
 pub fn load(edit warehouse: Warehouse, files: [Input], batch_size: BatchSize = 4096) -> Int {
   // With two feeds for one dimension, the order of a member's versions would depend on the race.
   require Kind.all.all(kind => files.count(file => file is :feed(fed, _) and fed == kind) <= 1)
+
+  claim keeps_all(old warehouse, warehouse)
 
   // Every file is worked through, and each sale in them is loaded, with the surrogates of the keys
   // that its row named.
@@ -60,6 +62,7 @@ pub fn load(edit warehouse: Warehouse, files: [Input], batch_size: BatchSize = 4
   spec was = warehouse
   for at, sales in take sales_by_file {
     invariant identical(warehouse.dimensions, was.dimensions)
+    invariant every id, fact in was.sales { warehouse.sales.get(id) == fact }
     invariant every done in 0..at {
       every sale in all[done] { warehouse.sales.get(sale.id) == sale.fact }
     }

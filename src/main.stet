@@ -6,7 +6,28 @@ import system
 import ./loader { BadInput, Input }
 import ./reports { Table }
 import ./storage { Unreadable }
-import ./warehouse { Warehouse }
+import ./warehouse { Warehouse, keeps_all }
+import ./saved_file
+
+// A run writes one file at most, and only after it has taken the lock and finished a load.
+claim never uses files except [files.read, io.make_folders, io.lock, io.save]
+
+claim before io.save(_, file, _) {
+  not io.save called
+    and io.lock returned _
+    and last saved_file.encode returned encoded
+    and encoded == file
+}
+
+claim before saved_file.encode(now) {
+  last loader.load(loaded) returned _ and identical(loaded, now)
+}
+
+// What's saved keeps all that was there. So a warehouse that can't be read is never replaced.
+claim before saved_file.encode(now) {
+  storage.read failed Unreadable(:missing)
+    or (last storage.read returned was and keeps_all(was, now))
+}
 
 // Loads sales in parallel, with placeholders for customers and products that haven't arrived.
 data Options {

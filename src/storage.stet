@@ -18,6 +18,9 @@ pub fn read(folder: Path) -> Warehouse {
 // Saves the warehouse if `change` succeeds, and starts a new one if the folder has none. Other runs
 // wait their turn, or two of them would hand out the same surrogate.
 pub fn update<T, E>(folder: Path, change: fn(edit Warehouse) -> T fails E) -> T {
+  claim before read(_) { io.lock returned _ }
+  claim if succeeds { io.save returned _ }
+
   io.make_folders(folder)
   _lock = io.lock("{folder}/")
   var current = read(folder) catch Unreadable(:missing) { Warehouse() }

@@ -45,23 +45,23 @@ pub type Warehouse { pub readonly dimensions: Dimensions, pub readonly sales: Ma
   // Every sale joins to a customer and a product.
   claim every _, fact in @sales { has_members_for(@dimensions, fact) }
 
-  // A loaded sale is never changed or removed, and its surrogates go on naming the same members.
-  claim every method {
-    every id, fact in old @sales {
-      @sales.get(id) == fact
-        and @dimensions.customers.members[fact.customer - 1].key
-          == (old @dimensions).customers.members[fact.customer - 1].key
-        and @dimensions.products.members[fact.product - 1].key
-          == (old @dimensions).products.members[fact.product - 1].key
-    }
-  }
-
-  claim every method {
-    loses_nothing((old @dimensions).customers, @dimensions.customers)
-      and loses_nothing((old @dimensions).products, @dimensions.products)
-  }
+  claim every method { keeps_all(old self, self) }
 
 pub Warehouse is Bytes { is_saved = true }
+
+// A loaded sale is never changed or removed, and its surrogates go on naming the same members.
+// Neither dimension loses a member or a version.
+pub spec fn keeps_all(was: Warehouse, now: Warehouse) -> Bool {
+  loses_nothing(was.dimensions.customers, now.dimensions.customers)
+    and loses_nothing(was.dimensions.products, now.dimensions.products)
+    and every id, fact in was.sales {
+      now.sales.get(id) == fact
+        and now.dimensions.customers.members[fact.customer - 1].key
+          == was.dimensions.customers.members[fact.customer - 1].key
+        and now.dimensions.products.members[fact.product - 1].key
+          == was.dimensions.products.members[fact.product - 1].key
+    }
+}
 
 fn has_members_for(dimensions: Dimensions, fact: Fact) -> Bool {
   fact.customer <= dimensions.customers.members.size
