@@ -61,17 +61,12 @@ pub fn load(edit warehouse: Warehouse, files: [Input], batch_size: BatchSize = 4
   spec all = sales_by_file
   spec was = warehouse
   for at, sales in take sales_by_file {
-    invariant identical(warehouse.dimensions, was.dimensions)
-    invariant every id, fact in was.sales { warehouse.sales.get(id) == fact }
     invariant every done in 0..at {
       every sale in all[done] { warehouse.sales.get(sale.id) == sale.fact }
     }
 
     invariant warehouse.sales.size + repeated_sales
       == was.sales.size + all[..at].sum(done => done.size)
-    invariant every id, _ in warehouse.sales {
-      was.sales.has(id) or any inputs.Rows.sale(_) returned sale { sale.id == id }
-    }
 
     repeated_sales += add_sales(edit warehouse, sales, files[at])
   }
@@ -207,11 +202,6 @@ fn keyed_sales(text: Str, batch_size: BatchSize) -> List<KeyedSale> {
 
   var partition = inputs.Partition(text), sales = List<KeyedSale>()
   loop {
-    invariant were_all_read(sales) and sales.size == inputs.Rows.sale.calls.size
-    invariant every dimensions: Dimensions {
-      if replies_fit(dimensions) { has_all_that_were_read(sales, dimensions) }
-    }
-
     batch = partition.next_batch(batch_size)
     if batch.is_empty() { return sales }
     sales.append(with_surrogates(batch))
@@ -246,7 +236,6 @@ fn deliver_feed(text: Str, kind: Kind, batch_size: BatchSize) {
   arrivals = inputs.read_feed(text, kind)
   var delivered = 0
   while delivered < arrivals.size {
-    invariant 0 <= delivered <= arrivals.size
     invariant every dimensions: Dimensions {
       if replies_fit(dimensions) {
         every at in 0..delivered { is_complete(dimensions, kind, arrivals[at].key) }

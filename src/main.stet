@@ -5,9 +5,9 @@ import io
 import system
 import ./loader { BadInput, Input }
 import ./reports { Table }
+import ./saved_file
 import ./storage { Unreadable }
 import ./warehouse { Warehouse, keeps_all }
-import ./saved_file
 
 // A run writes one file at most, and only after it has taken the lock and finished a load.
 claim never uses files except [files.read, io.make_folders, io.lock, io.save]
