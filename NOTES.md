@@ -17,6 +17,8 @@
 4. Keys that differ only in surrounding spaces or letter case are the same key.
 5. No sale is lost or counted twice. None has to wait for its customer or product.
 6. A load is saved whole or not at all, even if it's killed or another load runs beside it.
+7. No member loses a version, or becomes a placeholder again.
+8. A damaged warehouse is refused, and never replaced.
 
 ## Other rules
 - Surrogates count from 1 in each dimension, with no gaps. Which new key gets which number depends on
@@ -38,5 +40,5 @@
   same load counts as new, and not as filled.
 - A load waits for any other load of the same warehouse. `show` doesn't wait, and prints what was last
   saved.
-- A damaged warehouse is refused, and never replaced. One that the first release saved has no checksum.
-  It's still read, and the next load adds one. The first release can't read it after that.
+- A warehouse that the first release saved has no checksum. It's still read, and the next load adds
+  one. The first release reports it as damaged after that.

@@ -42,32 +42,59 @@ with other attributes, it gets a new version row under the same surrogate, and t
 shown as `superseded`.
 
 A load is saved whole or not at all, and it's safe to run it again. The exit code is 1 for a bad row
-or header, and 2 for a wrong command line or a file that can't be read as text or written.
+or header, and 2 for a wrong command line, a damaged warehouse, or a file that can't be read as text
+or written.
 
 Each run holds the whole warehouse in memory, and each load rewrites it. Ten million sales load in
 about 6 s on four cores, in 1.7 GB, and adding one more to them takes 5 s. Only reading the files is
 parallel, so one core takes about 7 s. STET_CORES sets how many are used.
 
 ## What's proved
-These hold for the warehouse in memory.
-- Each natural key has one surrogate, and no two keys share one. No member is removed or renumbered.
+Of members:
+- Each natural key has one surrogate, and no two keys share one. No member is removed or renumbered,
+  loses a version, or becomes a placeholder again.
 - Looking up an unknown key adds one placeholder with the default attributes, and looking up a known
   one changes nothing.
 - Filling a placeholder keeps its surrogate, adds no version, changes only its attributes and marks
   it complete. No other member changes.
-- A loaded sale is never changed or removed, and its surrogates go on naming the same keys. A sale
-  with a new id is always added, and one with a known id never is.
+- The owner task does just that for each request, in the dimension that it names. Its reply has those
+  keys' surrogates, and is still true when the load ends, in whatever order the requests came.
 - Spaces and tabs around a key don't matter, and nor does the letter case of an ASCII key.
 
+Of a load that succeeds:
+- It reads each of its files to the end. Each row of sales counts once, as new or as already loaded,
+  and no other sale is added.
+- Each row's sale is in the warehouse, with the date, quantity and amount that were read, and with
+  surrogates that lead to the customer and product that the row named.
+- Each member that a feed lists is complete.
+
+The last two assume that the mailbox gives each worker the reply to its own request, which is only
+tested. These proofs start from the rows and cells that the CSV reader returns.
+
+Of what's saved:
+- A run saves at most once, after taking the lock, and only the warehouse that a successful load left.
+- What it saves has every sale and version that it read. Those sales are unchanged, and their
+  surrogates name the same keys. A warehouse that can't be read is never replaced.
+- The bytes that are saved read back as the same warehouse, and they're refused if any one byte has
+  changed.
+
+These proofs stop at the calls that lock, read and write the file.
+
 ## What's checked at run time
-- The dimensions that come back from a load's owner task have kept every earlier surrogate, and each
-  new sale's surrogates exist. The proof about sales relies on both checks.
-- A saved warehouse has one surrogate for each key, and members for every sale, or it's reported as
-  damaged. So is one whose checksum doesn't match.
+- The dimensions that come back from the owner task are ones that a single load could have made, with
+  no member renumbered, no version lost and no placeholder filled by opening one. Each new sale's
+  surrogates exist. The proofs about loads and saves rely on both checks, and a load that failed one
+  would stop without saving.
+- A saved warehouse has a checksum that matches, one surrogate for each key, and members for every
+  sale, or it's reported as damaged. The checksum is a CRC-32, which is for accidents, not forgery.
+  A warehouse from the first release has none until its next load, so damage to it may go unnoticed.
 
 ## What's only tested
-- That racing workers get answers which match some sequential order, and that each row of a file
-  ends up as a sale with the surrogates of the keys that it named.
+- That racing workers get answers which match some sequential order, and that each key has one
+  surrogate at every moment of a race.
+- That a feed's attributes get from its columns to the owner, and that valid files are accepted.
+  Generated series of loads are compared with a simple model, in all three tables and in the summary.
 - That the saved warehouse keeps these rules through kills, power cuts, a failing disk and two loads
-  at once.
-- Letter case outside ASCII, other kinds of spaces, reading CSV, and all that's printed.
+  at once, and that a file which is cut short is refused.
+- Letter case outside ASCII, other kinds of spaces, the command line, reading CSV, ids, dates and
+  numbers, and all that's printed.
