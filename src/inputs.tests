@@ -69,3 +69,8 @@ test "a header that's malformed or names a column twice is refused" {
   expect batches("\"sale,date\n", 1) fails BadRow { line: 1, problem: "a quote isn't closed" }
   expect batches("SALE,{header}", 1) fails BadRow { line: 1, .. }
 }
+
+test "an extra column is ignored, even if another has its name" {
+  text = "note,sale,date,customer,product,quantity,amount,note\na,S1,2027-01-04,ann,tea,1,3,b\n"
+  expect first_sale(text) == "S1|2027-01-04|ann|tea|1|3.00"
+}
