@@ -74,3 +74,47 @@ test "an extra column is ignored, even if another has its name" {
   text = "note,sale,date,customer,product,quantity,amount,note\na,S1,2027-01-04,ann,tea,1,3,b\n"
   expect first_sale(text) == "S1|2027-01-04|ann|tea|1|3.00"
 }
+
+// With so few names, extra columns often share one.
+table ExtraName | text: Str {
+  note          | "note"
+  note_loud     | " NOTE"
+  blank         | ""
+  longer        | "customer id"
+}
+
+data Extra { name: ExtraName, position: u8, cell: Text }
+
+// Writes a header and a row from (name, cell) pairs, with the extra columns among them.
+fn file_with(columns: [(Text, Text)], extras: [Extra]) -> Text {
+  var all = copy columns
+  for extra in extras {
+    all.insert(Int(extra.position) % (all.size + 1), (Text(extra.name.text), extra.cell))
+  }
+
+  var text = ""
+  csv.add_exact_row(edit text, all.map(column => column.0), ',')
+  csv.add_exact_row(edit text, all.map(column => column.1), ',')
+  text
+}
+
+test "no extra columns change what's read, wherever they are" (extras: List<Extra>) {
+  sale: List<(Text, Text)> = [
+    ("sale", "S1"),
+    ("date", "2027-01-04"),
+    ("customer", "ann"),
+    ("product", "tea"),
+    ("quantity", "2"),
+    ("amount", "3"),
+  ]
+  expect first_sale(file_with(sale, extras)) == "S1|2027-01-04|ann|tea|2|3.00"
+
+  member: List<(Text, Text)> = [
+    ("customer", "c1"),
+    ("name", "Ann"),
+    ("city", "Leeds"),
+    ("country", "UK"),
+  ]
+  expect read_feed(file_with(member, extras), :customer)
+    == [Arrival { key: NaturalKey("c1"), attributes: ["Ann", "Leeds", "UK"] }]
+}
