@@ -34,6 +34,7 @@
   after a newer one opens new versions with the old attributes.
 - Attributes are stored exactly as written, even if they're blank or "Unknown".
 - Files are UTF-8, with a header. Columns are found by name in any case, and extra ones are ignored.
+  Only a needed column has to have a name of its own. Each row has as many cells as the header.
 - A date is YYYY-MM-DD. A quantity is whole, and an amount has at most two decimal places and is never
   rounded. Both may be zero or negative, as for a return.
 - A summary compares the warehouse before and after. So a placeholder that's made and filled in the

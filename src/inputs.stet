@@ -49,13 +49,8 @@ pub fn Partition.next_batch(edit self, size: Size) -> List<Sale> {
 }
 
 fn Rows.sale(self) -> Sale {
-  claim if succeeds {
-    @reader.get("customer") is some(cell) and natural_key.normalise(cell) == result.customer
-  }
-
-  claim if succeeds {
-    @reader.get("product") is some(cell) and natural_key.normalise(cell) == result.product
-  }
+  claim if succeeds { natural_key.normalise(@cell("customer")) == result.customer }
+  claim if succeeds { natural_key.normalise(@cell("product")) == result.product }
 
   id = unicode.trim(@cell("sale"))
   if id.is_empty() { fail @bad("the sale is blank") }
@@ -99,27 +94,43 @@ pub fn read_feed(text: Str, kind: Kind) -> List<Arrival> {
 
 data FirstRow { line: Int, arrival: Size }
 
-// The rows of a CSV file whose header has all the columns that are needed.
-type Rows { reader: csv.Reader }
+// The rows of a CSV file whose header names each needed column once. It keeps the names itself,
+// because `csv.named_reader` also refuses a repeated name among the columns that are ignored.
+type Rows { reader: csv.Reader, names: List<Text> }
 
 fn Rows.new(text: Str, columns: [Text]) -> Rows {
-  var reader = csv.named_reader(text, ',') catch e { fail invalid_csv(e) }
-  reader.rename_columns(name => name.trim().lower_ascii()) catch e { fail invalid_csv(e) }
-  if columns.first_where(column => not reader.names.has(column)) is some(missing) {
-    fail BadRow { line: reader.line, problem: "the header has no column named {missing}" }
+  var rows = Rows { reader: csv.reader(text, ','), names: [] }
+  has_header = rows.reader.next() catch e { fail invalid_csv(e) }
+  if has_header {
+    rows.names = rows.reader.row.map(name => name.trim().lower_ascii())
   }
 
-  Rows { reader }
+  for column in columns {
+    match rows.names.count(name => name == column) {
+      0 => fail rows.bad("the header has no column named {column}")
+      1 => {}
+      else => fail rows.bad("the header has more than one column named {column}")
+    }
+  }
+
+  rows
 }
 
 fn Rows.next(edit self) -> Bool {
-  @reader.next() catch e { fail invalid_csv(e) }
+  has_row = @reader.next() catch e { fail invalid_csv(e) }
+  if has_row and @reader.row.size != @names.size {
+    fail @bad("a row has a different number of cells than the header")
+  }
+
+  has_row
 }
 
 fn Rows.cell(self, column: Str) -> Str {
   from self
+  claim any at, name in @names { name == column and @reader.row.get(at) == result }
 
-  @reader.get(column) else panic("the header was checked for this column")
+  at = @names.find_where(name => name == column) else panic("the header has this column")
+  @reader.row[at]
 }
 
 fn Rows.key(self, kind: Kind) -> NaturalKey {

@@ -65,9 +65,16 @@ test "a feed may repeat a member, but not disagree with itself" {
   }
 }
 
-test "a header that's malformed or names a column twice is refused" {
+test "a header that's malformed or names a needed column twice is refused" {
   expect batches("\"sale,date\n", 1) fails BadRow { line: 1, problem: "a quote isn't closed" }
-  expect batches("SALE,{header}", 1) fails BadRow { line: 1, .. }
+  expect first_sale("SALE,{header}") == "line 1: the header has more than one column named sale"
+}
+
+// An unquoted comma would shift the later cells into other columns.
+test "a row with too many cells or too few is refused" {
+  row = each("S2,2027-01-04,Lee,Ann,tea,2,9", "S2,2027-01-04,ann,tea,2", " ")
+  expect read_row("S1,2027-01-04,ann,tea,2,9\n\n{row}\n")
+    == "line 4: a row has a different number of cells than the header"
 }
 
 test "an extra column is ignored, even if another has its name" {
