@@ -43,7 +43,7 @@ shown as `superseded`.
 
 A load is saved whole or not at all, and it's safe to run it again. The exit code is 1 for a bad row
 or header, and 2 for a wrong command line, a damaged warehouse, or a file that can't be read as text
-or written.
+or written. If only the summary can't be written, the message says that the load was saved.
 
 Each run holds the whole warehouse in memory, and each load rewrites it. Ten million sales load in
 about 6 s on four cores, in 1.7 GB, and adding one more to them takes 5 s. Only reading the files is

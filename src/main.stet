@@ -9,6 +9,9 @@ import ./saved_file
 import ./storage { Unreadable }
 import ./warehouse { Warehouse, keeps_all }
 
+// What a tool exits with, quietly, when its reader has gone, as after `| head`.
+const closed_pipe_code = 141
+
 // A run writes one file at most, and only after it has taken the lock and finished a load.
 claim never uses files except [files.read, io.make_folders, io.lock, io.save]
 
@@ -75,9 +78,11 @@ fn run(options: Options) -> u8 {
         return cli.report(cli.invalid("latefacts", "there's nothing to load"))
       }
 
-      Console.print(
-        storage.update(folder, (edit current) => load_and_describe(edit current, files))
-      )
+      summary = storage.update(folder, (edit current) => load_and_describe(edit current, files))
+      io.write_stdout("{summary}\n") catch e {
+        if e.reason is :closed { return closed_pipe_code }
+        return report_error(2, "the load was saved, but its summary was lost: {e.unquoted()}")
+      }
     }
     :show(table) => {
       current = storage.read(folder)

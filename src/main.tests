@@ -111,7 +111,8 @@ test "a wrong command line exits with 2" with scenarios {
 test "a reader that goes away ends the tool with 141" with scenarios {
   with_tool(() => {
     expect latefacts("load north").exit_code == 0
-    process = start_command("--warehouse dw show sales")
+    command = each("show sales", "load south")
+    process = start_command("--warehouse dw {command}")
     process.close_output()
     expect process.wait_for_exit(1m) == 141
   })
