@@ -8,6 +8,14 @@ pub type Unreadable = missing | damaged
 fn file_in(folder: Path) -> Path { "{folder}/warehouse.bin" }
 
 pub fn read(folder: Path) -> Warehouse {
+  claim before io.read(path, _) { path == file_in(folder) }
+  claim if succeeds {
+    any io.read(_, _) returned saved { saved_file.decode(saved) == result }
+  }
+
+  // A load starts afresh if the warehouse is missing, so nothing else may be taken for that.
+  claim if fails Unreadable(:missing) { io.read failed io.Error { reason: :missing, .. } }
+
   saved = io.read(file_in(folder)) catch io.Error { reason: :missing, .. } {
     fail Unreadable.missing
   }
@@ -18,7 +26,8 @@ pub fn read(folder: Path) -> Warehouse {
 // Saves the warehouse if `change` succeeds, and starts a new one if the folder has none. Other runs
 // wait their turn, or two of them would hand out the same surrogate.
 pub fn update<T, E>(folder: Path, change: fn(edit Warehouse) -> T fails E) -> T {
-  claim before read(_) { io.lock returned _ }
+  claim before read(from) { from == folder and io.lock returned _ }
+  claim before io.save(path, _, _) { path == file_in(folder) }
   claim if succeeds { io.save returned _ }
 
   io.make_folders(folder)
