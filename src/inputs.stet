@@ -38,6 +38,7 @@ pub fn Partition.next_batch(edit self, size: Size) -> List<Sale> {
   }
 
   // No row is skipped.
+  claim never uses csv.Reader.next except [Rows.next]
   claim if succeeds { result.size == Rows.sale.calls.size }
   claim if succeeds {
     result.size == Rows.next.calls.count(call => call.result == true)
@@ -51,6 +52,10 @@ pub fn Partition.next_batch(edit self, size: Size) -> List<Sale> {
 fn Rows.sale(self) -> Sale {
   claim if succeeds { natural_key.normalise(@cell("customer")) == result.customer }
   claim if succeeds { natural_key.normalise(@cell("product")) == result.product }
+  claim if succeeds { unicode.trim(@cell("sale")) == Text(result.id) }
+  claim if succeeds { time.Date.read(@cell("date").trim()) == result.date }
+  claim if succeeds { @cell("quantity").trim().to_int() == result.quantity }
+  claim if succeeds { Amount.read(@cell("amount").trim()) == result.amount }
 
   id = unicode.trim(@cell("sale"))
   if id.is_empty() { fail @bad("the sale is blank") }
@@ -68,6 +73,12 @@ pub fn read_feed(text: Str, kind: Kind) -> List<Arrival> {
   claim if succeeds { owner.has_each_key_once(result) }
   claim if succeeds {
     every Rows.key(_, _) returned key { result.any(arrival => arrival.key == key) }
+  }
+
+  // No row is skipped.
+  claim never uses csv.Reader.next except [Rows.new, Rows.next]
+  claim if succeeds {
+    Rows.key.calls.size == Rows.next.calls.count(call => call.result == true)
   }
 
   columns = warehouse.attribute_columns(kind)
@@ -99,6 +110,9 @@ data FirstRow { line: Int, arrival: Size }
 type Rows { reader: csv.Reader, names: List<Text> }
 
 fn Rows.new(text: Str, columns: [Text]) -> Rows {
+  // It takes the header and no other row.
+  claim csv.Reader.next.calls.size <= 1
+
   var rows = Rows { reader: csv.reader(text, ','), names: [] }
   has_header = rows.reader.next() catch e { fail invalid_csv(e) }
   if has_header {
@@ -117,6 +131,10 @@ fn Rows.new(text: Str, columns: [Text]) -> Rows {
 }
 
 fn Rows.next(edit self) -> Bool {
+  // It passes on each row that the reader finds, and ends only where the file does.
+  claim csv.Reader.next.calls.size <= 1
+  claim if succeeds { last csv.Reader.next returned has_row and has_row == result }
+
   has_row = @reader.next() catch e { fail invalid_csv(e) }
   if has_row and @reader.row.size != @names.size {
     fail @bad("a row has a different number of cells than the header")
@@ -134,6 +152,8 @@ fn Rows.cell(self, column: Str) -> Str {
 }
 
 fn Rows.key(self, kind: Kind) -> NaturalKey {
+  claim if succeeds { natural_key.normalise(@cell(kind.name)) == result }
+
   natural_key.normalise(@cell(kind.name)) else fail @bad("the {kind.name} is blank")
 }
 
