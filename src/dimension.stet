@@ -123,6 +123,34 @@ spec fn is_after_arrival(now: Member, was: Member, attributes: Attributes) -> Bo
   }
 }
 
+// Normalises a saved dimension's keys again, so that today's lookups find the members that were
+// saved. If two come to the same key, one keeps its old key, since their sales can't be moved.
+pub fn renormalised(take saved: Dimension) -> Dimension {
+  claim is_renormalised(result, old saved)
+
+  Dimension { defaults, members: saved_members, surrogates: saved_surrogates } = take saved
+  var members = saved_members, surrogates = saved_surrogates
+  for at in 0..members.size {
+    key = natural_key.renormalise(members[at].key)
+    if key == members[at].key or surrogates.has(key) { continue }
+    _ = surrogates.swap_remove(members[at].key)
+    surrogates[key] = at + 1
+    members[at].key = key
+  }
+
+  Dimension { defaults, members, surrogates }
+}
+
+// Every member has the surrogate and the versions that it had, and at most its key is respelled.
+pub spec fn is_renormalised(now: Dimension, was: Dimension) -> Bool {
+  now.defaults == was.defaults
+    and now.members.size == was.members.size
+    and every at, member in was.members {
+      now.members[at] == member
+        or now.members[at] == Member { ..member, key: natural_key.renormalise(member.key) }
+    }
+}
+
 // A load may look up any keys, but each member arrives at most once.
 pub spec fn is_after_one_load(now: Dimension, was: Dimension) -> Bool {
   now.defaults == was.defaults

@@ -72,3 +72,28 @@ test "a new member has no earlier version, and the defaults stay as they are" {
   expect not ann_in("Unknown Leeds").follows(empty)
   expect not Dimension(["None"]).follows(empty)
 }
+
+// Keys as other rules might have saved them. Several are one key today.
+table SavedKey | text: Str {
+  ann          | "ann"
+  ann_loud     | "ANN"
+  ann_title    | "Ann"
+  bo_loud      | "BO"
+  street       | "straße"
+}
+
+test "however its keys were saved, no saved member gets a new surrogate" (keys: List<SavedKey>) {
+  var saved = Dimension(["Unknown"])
+  for key in keys { _ = saved.look_up(NaturalKey(Text(key.text))) }
+
+  var now = renormalised(saved)
+  for key in keys {
+    today = natural_key.normalise(key.text) else panic("it isn't blank")
+    surrogate = now.look_up(today)
+    expect surrogate <= saved.members.size
+    expect natural_key.normalise(Text(saved.members[surrogate - 1].key)) == today
+  }
+
+  // It makes the same choice each time that the warehouse is read.
+  expect renormalised(now) == now
+}

@@ -26,6 +26,10 @@ pub fn normalise(text: Str) -> NaturalKey? {
   if folded.is_empty() { none } else { NaturalKey(folded) }
 }
 
+// Returns what a saved key normalises to today. That's the key itself, unless it was saved under
+// other rules, such as those of an older Unicode.
+pub fn renormalise(key: NaturalKey) -> NaturalKey { normalise(Text(key)) else key }
+
 // ASCII texts that differ only in letter case have the same key.
 pub proof fn case_is_ignored(a: Str, b: Str) {
   require a.is_ascii(), a.size == b.size

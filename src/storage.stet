@@ -1,7 +1,7 @@
 // Keeps a warehouse in a folder. It's all in one file, so a load is saved whole or not at all.
 import io
 import ./saved_file
-import ./warehouse { Warehouse }
+import ./warehouse { Warehouse, differs_only_in_spelling }
 
 pub type Unreadable = missing | damaged
 
@@ -10,7 +10,9 @@ fn file_in(folder: Path) -> Path { "{folder}/warehouse.bin" }
 pub fn read(folder: Path) -> Warehouse {
   claim before io.read(path, _) { path == file_in(folder) }
   claim if succeeds {
-    any io.read(_, _) returned saved { saved_file.decode(saved) == result }
+    any io.read(_, _) returned saved {
+      saved_file.decode(saved) is some(was) and differs_only_in_spelling(result, was)
+    }
   }
 
   // A load starts afresh if the warehouse is missing, so nothing else may be taken for that.
@@ -20,7 +22,8 @@ pub fn read(folder: Path) -> Warehouse {
     fail Unreadable.missing
   }
 
-  saved_file.decode(saved) else fail Unreadable.damaged
+  decoded = saved_file.decode(saved) else fail Unreadable.damaged
+  warehouse.renormalised(decoded)
 }
 
 // Saves the warehouse if `change` succeeds, and starts a new one if the folder has none. Other runs

@@ -1,7 +1,7 @@
 // The star schema: two dimensions, and the sales that point into them.
 import bytes { Bytes }
 import time
-import ./dimension { Dimension, Surrogate, loses_nothing }
+import ./dimension { Dimension, Surrogate, is_renormalised, loses_nothing }
 
 const default_attribute = "Unknown"
 
@@ -69,6 +69,24 @@ fn has_members_for(dimensions: Dimensions, fact: Fact) -> Bool {
 }
 
 pub fn Warehouse.new() -> Warehouse { Warehouse { dimensions: Dimensions(), sales: Map() } }
+
+// Returns a saved warehouse with its natural keys as they're normalised today.
+pub fn renormalised(take saved: Warehouse) -> Warehouse {
+  claim differs_only_in_spelling(result, old saved)
+
+  dimensions = Dimensions {
+    customers: dimension.renormalised(take saved.dimensions.customers),
+    products: dimension.renormalised(take saved.dimensions.products),
+  }
+
+  Warehouse { dimensions, sales: take saved.sales }
+}
+
+pub spec fn differs_only_in_spelling(now: Warehouse, was: Warehouse) -> Bool {
+  identical(now.sales, was.sales)
+    and is_renormalised(now.dimensions.customers, was.dimensions.customers)
+    and is_renormalised(now.dimensions.products, was.dimensions.products)
+}
 
 // Takes back the dimensions after one load has worked on a copy of them.
 pub fn Warehouse.update_dimensions(edit self, take newer: Dimensions) {
