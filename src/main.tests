@@ -65,6 +65,16 @@ test "early facts load at once, and keep their surrogates as members arrive and 
   })
 }
 
+test "a Turkish name fills the placeholder that its capitals made" with scenarios {
+  with_tool(() => {
+    write_file("loud", sales_header + "t1,2027-01-04,YILDIZ,tea,1,1\nt2,2027-01-04,İPEK,tea,1,1\n")
+    write_file("named", customers_header + "Yıldız,Ay,Bursa,TR\nipek,Can,Van,TR\n")
+    expect latefacts("load loud").exit_code == 0
+    expect latefacts("load --customers named").exit_code == 0
+    expect rows("customers") == ["1,yildiz,1,complete,Ay,Bursa,TR", "2,ipek,1,complete,Can,Van,TR"]
+  })
+}
+
 test "a load with a bad file says where, and saves nothing" with scenarios {
   with_tool(() => {
     expect latefacts("load north").exit_code == 0
