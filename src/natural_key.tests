@@ -21,11 +21,33 @@ test "every letter has the same key in both cases, and every space is dropped" {
     letter = Char.of(u32(code)) else continue
     key = normalise("a{letter}b")
     expect normalise(unicode.lower("a{letter}b")) == key
-
-    // Unicode pairs I with i, so Turkish's dotless ı is a letter of its own.
-    if letter != 'ı' { expect normalise(unicode.upper("a{letter}b")) == key }
+    expect normalise(unicode.upper("a{letter}b")) == key
+    expect normalise("a{unicode.title_char(letter)}b") == key
     expect (key_text("{letter}a{letter}") == "a") == letter.is_space()
   }
+}
+
+// The case pairs that depend on the language or on the letters around them, from Unicode's
+// SpecialCasing.txt, with some plain ones to go between them.
+table Letter           | small: Str | capital: Str {
+  i                    | "i"        | "I"
+  turkish_dotless      | "ı"        | "I"
+  turkish_dotted       | "i"        | "İ"
+  turkish_in_two_parts | "i"        | "I\u{307}"
+  dotted_elsewhere     | "i\u{307}" | "İ"
+  dot_above            | "\u{307}"  | "\u{307}"
+  sharp_s              | "ß"        | "SS"
+  sigma                | "σ"        | "Σ"
+  final_sigma          | "ς"        | "Σ"
+  k                    | "k"        | "K"
+}
+
+test "a word has one key, whichever of its letters are capitals" (word: List<(Letter, Bool)>) {
+  small = word.map(((letter, _)) => letter.small).join("")
+  mixed = word
+    .map(((letter, is_capital)) => if is_capital { letter.capital } else { letter.small })
+    .join("")
+  expect normalise(mixed) == normalise(small)
 }
 
 test "the shortcut for ASCII agrees with Unicode's rules" (text: Text) {
