@@ -1,6 +1,9 @@
 # Notes
 
 ## Open questions about the spec
+- **Do any two of your keys differ only in ı and i?** Keys ignore case, and "KIR" is the capital form
+  of both "kır" and "kir", so all three are one member, as "Maße" and "Masse" are. Keeping them apart
+  would give "Yıldız" and "YILDIZ" two surrogates, unless the loader were told each key's language.
 - **What happens when a complete member arrives again with other attributes?** The spec speaks of
   versions, but also gives each natural key exactly one surrogate. So a change opens a new version
   row under the *same* surrogate, and a sale points to a member, not to one version of it. A
@@ -24,8 +27,11 @@
 - Surrogates count from 1 in each dimension, with no gaps. Which new key gets which number depends on
   the race. Sales are kept in the order of the command line's files.
 - A key is stored and shown in its normalised form. Case follows Unicode's full folding, so "Straße"
-  is "STRASSE", and Turkish's ı and İ are distinct from i and I. Inner spaces, leading zeros and how an
-  accent is encoded all count.
+  is "STRASSE", and i, I, ı and İ are one letter. Inner spaces, leading zeros and how an accent is
+  encoded all count.
+- A saved key is normalised again when it's read. If that would give two members one key, the member
+  that already has it keeps it, or else the earlier one gets it. The other keeps its old key, its
+  surrogate and its sales, but no row can name it, so a file with one of those sales is refused.
 - A blank key or sale id is a bad row. One bad row refuses the whole load.
 - A sale's id is trimmed, and its case counts. A sale that's the same as a loaded one is skipped, and
   a different sale with a loaded id is a bad row.

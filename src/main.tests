@@ -75,6 +75,41 @@ test "a Turkish name fills the placeholder that its capitals made" with scenario
   })
 }
 
+// This was saved when ı and İ were letters of their own. Its sales t1 to t4 are of the product
+// ılık, to the customers Yıldız, İpek, kır and kir.
+const turkish_keys: [u8] = embed "golden/turkish_keys.bin"
+
+test "members that were saved under older keys keep their surrogates" with scenarios {
+  with_tool(() => {
+    write_file("dw/warehouse.bin", turkish_keys)
+    write_file(
+      "again",
+      sales_header + "t1,2027-01-04,Yıldız,ılık,1,1\nt5,2027-01-04,kır,ILIK,1,1\n",
+    )
+    write_file("named", customers_header + "İpek,Can,Van,TR\n")
+    expect latefacts("load again --customers named").exit_code == 0
+    expect rows("customers") == [
+      "1,yildiz,1,placeholder,Unknown,Unknown,Unknown",
+      "2,ipek,1,complete,Can,Van,TR",
+      "3,kır,1,placeholder,Unknown,Unknown,Unknown",
+      "4,kir,1,placeholder,Unknown,Unknown,Unknown",
+    ]
+    expect rows("products") == ["1,ilik,1,placeholder,Unknown,Unknown,Unknown"]
+    expect rows("sales") == [
+      "t1,2027-01-04,1,1,1,1.00",
+      "t2,2027-01-04,2,1,1,1.00",
+      "t3,2027-01-04,3,1,1,1.00",
+      "t4,2027-01-04,4,1,1,1.00",
+      "t5,2027-01-04,4,1,1,1.00",
+    ]
+
+    // t3 stays with the member that kept its old key, so its row now names another.
+    write_file("split", sales_header + "t3,2027-01-04,kır,ılık,1,1\n")
+    expect latefacts("load split")
+      == failure(1, "split: line 2: there's already a different sale with this id")
+  })
+}
+
 test "a load with a bad file says where, and saves nothing" with scenarios {
   with_tool(() => {
     expect latefacts("load north").exit_code == 0

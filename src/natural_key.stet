@@ -20,10 +20,22 @@ pub fn normalise(text: Str) -> NaturalKey? {
   folded = if trimmed.is_ascii() {
     trimmed.lower_ascii()
   } else {
-    unicode.fold_full(unicode.trim(trimmed))
+    with_plain_i(unicode.fold_full(unicode.trim(trimmed)))
   }
 
   if folded.is_empty() { none } else { NaturalKey(folded) }
+}
+
+// Turkish pairs ı with I and i with İ, and other languages pair i with I, so all four are one
+// letter in a key. Unicode's folding leaves ı as it is, and turns İ into an i and a combining dot.
+fn with_plain_i(folded: Str) -> Text {
+  var plain = ""
+  for letter in folded.chars {
+    if letter == '\u{307}' and plain.ends_with("i") { continue }
+    plain.push_char(if letter == 'ı' { 'i' } else { letter })
+  }
+
+  plain
 }
 
 // Returns what a saved key normalises to today. That's the key itself, unless it was saved under

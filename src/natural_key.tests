@@ -12,6 +12,9 @@ test key_text {
   "Straße"              => "strasse"
   "ΟΔΟΣ"                => "οδοσ"
   "οδος"                => "οδοσ"
+  "Işık"                => "işik"
+  "İPEK"                => "ipek"
+  "Z\u{307}Í"           => "z\u{307}í"
   ""                    => none
   " \t\u{a0}"           => none
 }
@@ -51,7 +54,10 @@ test "a word has one key, whichever of its letters are capitals" (word: List<(Le
 }
 
 test "the shortcut for ASCII agrees with Unicode's rules" (text: Text) {
-  expect (key_text(text) else "") == unicode.fold_full(unicode.trim(text))
+  // Going through the capitals makes ı an i, and a dot above an i doesn't count.
+  var expected = unicode.fold_full(unicode.upper(unicode.trim(text)))
+  while expected.contains("i\u{307}") { expected = expected.replace("i\u{307}", "i") }
+  expect (key_text(text) else "") == expected
 }
 
 test "a key is its own key" (text: Text) {
