@@ -9,7 +9,12 @@
   row under the *same* surrogate, and a sale points to a member, not to one version of it. A
   warehouse that wants a surrogate for each version would have to give up rule 1.
 - **What identifies a fact?** The spec doesn't say. Here each sale has an id, so that a load can be
-  run again after a crash without counting anything twice.
+  run again after a crash without counting anything twice. Ids have to be unique across partitions.
+- **Could a partition be loaded while it's still being written?** A last line needs no line ending, as
+  CSV allows. So a file that's cut off inside its last amount loads 12.50 as 1.00, and that sale can
+  never be corrected. Requiring the line ending would catch this, and refuse some valid files.
+- **Could feeds be loaded out of order?** They have no dates, so an old feed that's loaded after a newer
+  one opens new versions with the old attributes. Refusing it would need a date in each feed.
 
 ## Rules that must always hold
 1. Each natural key has exactly one surrogate, even when two partitions meet it at the same moment,
@@ -36,13 +41,12 @@
 - A sale's id is trimmed, and its case counts. A sale that's the same as a loaded one is skipped, and
   a different sale with a loaded id is a bad row.
 - A feed says what its members are now. It may repeat a member, but two rows that disagree about one
-  are bad. Members that it leaves out stay as they are. Feeds have no dates, so loading an old feed
-  after a newer one opens new versions with the old attributes.
+  are bad. Members that it leaves out stay as they are.
 - Attributes are stored exactly as written, even if they're blank or "Unknown".
 - Files are UTF-8, with a header. Columns are found by name in any case, and extra ones are ignored.
   Only a needed column has to have a name of its own. Each row has as many cells as the header.
-- A date is YYYY-MM-DD. A quantity is whole, and an amount has at most two decimal places and is never
-  rounded. Both may be zero or negative, as for a return.
+- A date is YYYY-MM-DD. A quantity is whole. An amount is never rounded, so 1.505 is refused, but
+  1.500 is 1.50 and 1e2 is 100.00. Both may be zero or negative, as for a return.
 - A summary compares the warehouse before and after. So a placeholder that's made and filled in the
   same load counts as new, and not as filled.
 - A load waits for any other load of the same warehouse. `show` doesn't wait, and prints what was last

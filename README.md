@@ -41,9 +41,10 @@ race. A product feed has the columns product, name, brand and category. If a com
 with other attributes, it gets a new version row under the same surrogate, and the earlier row is
 shown as `superseded`.
 
-A load is saved whole or not at all, and it's safe to run it again. The exit code is 1 for a bad row
-or header, and 2 for a wrong command line, a damaged warehouse, or a file that can't be read as text
-or written. If only the summary can't be written, the message says that the load was saved.
+A load is saved whole or not at all. It's safe to run it again, unless a newer feed has been loaded
+since, whose attributes it would supersede. The exit code is 1 for a bad row or header, and 2 for a
+wrong command line, a damaged warehouse, or a file that can't be read as text or written. If only the
+summary can't be written, the message says that the load was saved.
 
 Each run holds the whole warehouse in memory, and each load rewrites it. Ten million sales load in
 about 6 s on four cores, in 1.7 GB, and adding one more to them takes 5 s. Only reading the files is
@@ -64,8 +65,8 @@ Of members:
 Of a load that succeeds:
 - It reads each of its files to the end. Each row of sales counts once, as new or as already loaded,
   and no other sale is added.
-- Each row's sale is in the warehouse, with the date, quantity and amount that were read, and with
-  surrogates that lead to the customer and product that the row named.
+- Each row's sale is in the warehouse, with the id, date, quantity and amount from its own cells, and
+  with surrogates that lead to the customer and product that the row named.
 - Each member that a feed lists is complete.
 
 The last two assume that the mailbox gives each worker the reply to its own request, which is only
@@ -74,7 +75,8 @@ tested. These proofs start from the rows and cells that the CSV reader returns.
 Of what's saved:
 - A run saves at most once, after taking the lock, and only the warehouse that a successful load left.
 - What it saves has every sale and version that it read. Those sales are unchanged, and their
-  surrogates name the same keys. A warehouse that can't be read is never replaced.
+  surrogates name the same keys. Reading changes nothing but a key that normalises differently today.
+- A warehouse that can't be read is never replaced. A new one is started only if its file is missing.
 - The bytes that are saved read back as the same warehouse, and they're refused if any one byte has
   changed.
 
@@ -95,6 +97,7 @@ These proofs stop at the calls that lock, read and write the file.
 - That a feed's attributes get from its columns to the owner, and that valid files are accepted.
   Generated series of loads are compared with a simple model, in all three tables and in the summary.
 - That the saved warehouse keeps these rules through kills, power cuts, a failing disk and two loads
-  at once, and that a file which is cut short is refused.
+  at once, that the lock is held until the save, and that a warehouse which is cut short is refused.
+- That a member which was saved under older rules for keys is found under today's.
 - Letter case outside ASCII, other kinds of spaces, the command line, reading CSV, ids, dates and
   numbers, and all that's printed.
