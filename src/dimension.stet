@@ -1,21 +1,32 @@
-// A dimension's members, and the rules for placeholders, fills and versions.
+// A dimension's members, and the rules for their surrogates and placeholders.
 import bytes { Bytes }
+import ./history { Attributes, History, is_after_arrival, keeps_history }
 import ./natural_key { NaturalKey }
 
 // Surrogates count from 1 in each dimension.
 pub type Surrogate = Int where it >= 1
 
-// A member's value for each of its dimension's attribute columns, in order.
-pub type Attributes = List<Text>
+pub data Member { key: NaturalKey, history: History }
 
-// `attributes` is the member's current version row, and `earlier` has its other ones, oldest first.
-// A member that isn't complete is a placeholder.
-pub data Member {
+pub Member is Bytes {
+  version = 2
+
+  fn upgrade(take old: MemberV1) -> Member {
+    undated: List<Attributes> = if old.is_complete { old.earlier + [old.attributes] } else { [] }
+    Member { key: old.key, history: History { undated } }
+  }
+}
+
+// A member as it was saved before versions had dates. `attributes` was its current version, and
+// `earlier` had its other ones. The `where` keeps damage from turning one into a placeholder.
+data MemberV1 {
   key: NaturalKey,
   attributes: Attributes,
   earlier: List<Attributes>,
   is_complete: Bool,
-}
+} where is_complete or (earlier.is_empty() and attributes.all(cell => cell == "Unknown"))
+
+pub MemberV1 is Bytes
 
 // A member's surrogate is its position in `members`, counting from 1.
 pub type Dimension {
@@ -29,11 +40,6 @@ pub type Dimension {
   }
   claim every at, member in @members { @surrogates.get(member.key) == at + 1 }
 
-  // A placeholder has one version row, which has the default attributes.
-  claim every member in @members {
-    member.is_complete or (member.attributes == @defaults and member.earlier.is_empty())
-  }
-
   claim every method { loses_nothing(old self, self) }
 
 pub Dimension is Bytes
@@ -43,17 +49,11 @@ pub Dimension is Bytes
 pub spec fn loses_nothing(was: Dimension, now: Dimension) -> Bool {
   now.defaults == was.defaults
     and now.members.size >= was.members.size
-    and every at, member in was.members { keeps_history(member, now.members[at]) }
-    and every at in was.members.size..now.members.size { now.members[at].earlier.is_empty() }
-}
-
-spec fn keeps_history(was: Member, now: Member) -> Bool {
-  now.key == was.key
-    and if was.is_complete {
-      now.is_complete
-        and (was.earlier + [was.attributes]).is_prefix_of(now.earlier + [now.attributes])
-    } else {
-      now.earlier.is_empty()
+    and every at, member in was.members {
+      now.members[at].key == member.key and keeps_history(member.history, now.members[at].history)
+    }
+    and every at in was.members.size..now.members.size {
+      keeps_history(History {}, now.members[at].history)
     }
 }
 
@@ -74,12 +74,11 @@ pub fn Dimension.look_up(edit self, key: NaturalKey) -> Surrogate {
   claim if (old @surrogates).get(key) is some(known) {
     result == known and identical(self, old self)
   } else {
-    @members
-      == old @members + [Member { key, attributes: @defaults, earlier: [], is_complete: false }]
+    @members == old @members + [Member { key, history: History {} }]
   }
 
   if @surrogates.get(key) is some(known) { return known }
-  @members.push(Member { key, attributes: @defaults, earlier: [], is_complete: false })
+  @members.push(Member { key, history: History {} })
   @surrogates[key] = @members.size
   @members.size
 }
@@ -87,40 +86,23 @@ pub fn Dimension.look_up(edit self, key: NaturalKey) -> Surrogate {
 // Takes in a real member from the dimension's feed, and returns its surrogate.
 pub fn Dimension.receive(edit self, key: NaturalKey, attributes: Attributes) -> Surrogate {
   claim @surrogates.get(key) == result
-  claim @members[result - 1].is_complete and @members[result - 1].attributes == attributes
+  claim @members[result - 1].history.is_complete()
   claim every at, was in old @members { at == result - 1 or @members[at] == was }
+  claim is_after_arrival(@history_of(key), (old self).history_of(key), attributes)
   claim if (old @surrogates).get(key) is some(known) {
-    result == known
-      and @members.size == (old @members).size
-      and is_after_arrival(@members[known - 1], (old @members)[known - 1], attributes)
+    result == known and @members.size == (old @members).size
   } else {
-    @members == old @members + [Member { key, attributes, earlier: [], is_complete: true }]
+    result == @members.size and @members.size == (old @members).size + 1
   }
-
-  // A placeholder's defaults never end up in a member's history.
-  claim every at, was in old @members { was.is_complete or @members[at].earlier.is_empty() }
 
   surrogate = @look_up(key)
-  edit member = @members[surrogate - 1]
-  if not member.is_complete {
-    member.attributes = attributes
-    member.is_complete = true
-  } else if member.attributes != attributes {
-    member.earlier.push(replace(edit member.attributes, attributes))
-  }
-
+  @members[surrogate - 1].history.receive(attributes)
   surrogate
 }
 
-spec fn is_after_arrival(now: Member, was: Member, attributes: Attributes) -> Bool {
-  if not was.is_complete {
-    now == Member { ..was, attributes, is_complete: true }
-  } else if was.attributes == attributes {
-    now == was
-  } else {
-    now == Member { ..was, attributes, earlier: now.earlier }
-      and now.earlier == was.earlier + [was.attributes]
-  }
+// A key that's new has no history, like a placeholder.
+pub spec fn Dimension.history_of(self, key: NaturalKey) -> History {
+  if @surrogates.get(key) is some(known) { @members[known - 1].history } else { History {} }
 }
 
 // Normalises a saved dimension's keys again, so that today's lookups find the members that were
@@ -157,9 +139,9 @@ pub spec fn is_after_one_load(now: Dimension, was: Dimension) -> Bool {
     and now.members.size >= was.members.size
     and every at, member in now.members {
       if was.members.get(at) is some(before) {
-        member == before or is_after_arrival(member, before, member.attributes)
+        member.key == before.key and history.is_after_one_load(member.history, before.history)
       } else {
-        member.earlier.is_empty()
+        history.is_after_one_load(member.history, History {})
       }
     }
 }
@@ -171,14 +153,8 @@ pub fn Dimension.follows(self, was: Dimension) -> Bool {
 
   @defaults == was.defaults
     and @members.size >= was.members.size
-    and every at, member in was.members { @members[at].follows(member) }
-    and @members[was.members.size..].all(member => member.earlier.is_empty())
-}
-
-fn Member.follows(self, was: Member) -> Bool {
-  if @key != was.key { return false }
-  if not was.is_complete { return @earlier.is_empty() }
-  if not @is_complete { return false }
-  if @attributes == was.attributes { return @earlier == was.earlier }
-  @earlier == was.earlier + [was.attributes]
+    and every at, member in was.members {
+      @members[at].key == member.key and @members[at].history.follows(member.history)
+    }
+    and @members[was.members.size..].all(member => member.history.follows(History {}))
 }

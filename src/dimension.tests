@@ -2,7 +2,7 @@ const ann = NaturalKey("ann")
 const bo = NaturalKey("bo")
 
 fn complete(key: NaturalKey, city: Text, earlier: List<Attributes> = []) -> Member {
-  Member { key, attributes: [city], earlier, is_complete: true }
+  Member { key, history: History { undated: earlier + [[city]] } }
 }
 
 test "an unknown key gets one placeholder, with the default attributes" {
@@ -11,8 +11,9 @@ test "an unknown key gets one placeholder, with the default attributes" {
   expect customers.look_up(bo) == 2
   expect customers.look_up(ann) == 1
   expect customers.members.size == 2
-  expect customers.members[0]
-    == Member { key: ann, attributes: ["Unknown"], earlier: [], is_complete: false }
+  placeholder = customers.members[0]
+  expect placeholder.key == ann and not placeholder.history.is_complete()
+  expect placeholder.history.versions(customers.defaults) == [["Unknown"]]
 }
 
 test "a late member fills its placeholder in place" {

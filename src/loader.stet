@@ -306,5 +306,5 @@ spec fn is_complete(dimensions: Dimensions, kind: Kind, key: NaturalKey) -> Bool
   opaque
 
   dimensions.of(kind).surrogates.get(key) is some(surrogate)
-    and dimensions.of(kind).members[surrogate - 1].is_complete
+    and dimensions.of(kind).members[surrogate - 1].history.is_complete()
 }

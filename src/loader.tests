@@ -17,12 +17,17 @@ fn disk_with_inputs() -> FakeDisk {
 
 with Fs, Disk, FileInfo, FileControl = disk_with_inputs()
 
+// Returns the name in each of the member's versions.
+fn names(member: dimension.Member) -> Text {
+  member.history.versions(["Unknown"]).map(attributes => attributes[0]).join(", ")
+}
+
 // Joins each sale to its members.
 fn joined(warehouse: Warehouse) -> List<Text> {
   warehouse.sales.map((id, fact) => {
     customer = warehouse.dimensions.customers.members[fact.customer - 1]
     product = warehouse.dimensions.products.members[fact.product - 1]
-    "{id} {customer.key} {customer.attributes[0]} {product.key}"
+    "{id} {customer.key} {names(customer)} {product.key}"
   })
 }
 
@@ -33,7 +38,8 @@ test "however partitions and a feed race, each sale joins to its one member" {
   expect simulate(only: [], () => load(edit warehouse, files, batch_size)) == 0
   expect joined(warehouse)
     == ["n1 ann Ann Lee tea", "n2 bo Unknown jam", "s1 bo Unknown jam", "s2 ann Ann Lee tea"]
-  expect warehouse.dimensions.customers.members.map(member => member.earlier.size) == [0, 0]
+  expect warehouse.dimensions.customers.members.map(member => names(member)).sorted()
+    == ["Ann Lee", "Unknown"]
   expect warehouse.dimensions.products.members.size == 2
 }
 
@@ -61,9 +67,8 @@ test "a feed fills each of its placeholders, however it's cut into batches" {
   var warehouse = Warehouse()
   _ = load(edit warehouse, [:partition("north")])
   _ = load(edit warehouse, [:feed(:product, "products")], batch_size)
-  expect warehouse.dimensions.products.members.map(
-    member => "{member.key} {member.attributes[0]} {member.earlier.size}"
-  ) == ["tea Tea 0", "jam Jam 0", "fig Fig 0"]
+  expect warehouse.dimensions.products.members.map(member => "{member.key} {names(member)}")
+    == ["tea Tea", "jam Jam", "fig Fig"]
 }
 
 // Every surrogate that any worker has been given, or has put on a sale.

@@ -1,7 +1,8 @@
 // The one task that changes the dimensions during a load. It handles a request at a time, so two
 // workers that meet a new key at the same moment can't both make a placeholder for it.
 import server/mailbox
-import ./dimension { Attributes, Dimension, Surrogate, is_after_one_load }
+import ./dimension { Dimension, Surrogate, is_after_one_load }
+import ./history { Attributes }
 import ./natural_key { NaturalKey }
 import ./warehouse { Dimensions, Kind }
 
@@ -103,13 +104,13 @@ spec fn are_surrogates_of(members: Dimension, keys: [NaturalKey], surrogates: [S
 spec fn have_arrived(dimension: Dimension, arrivals: [Arrival], surrogates: [Surrogate]) -> Bool {
   surrogates.size == arrivals.size and every at, arrival in arrivals {
     dimension.surrogates.get(arrival.key) == surrogates[at]
-      and dimension.members[surrogates[at] - 1].is_complete
+      and dimension.members[surrogates[at] - 1].history.is_complete()
   }
 }
 
 spec fn only_adds_placeholders(was: Dimension, now: Dimension, keys: [NaturalKey]) -> Bool {
   was.members.is_prefix_of(now.members) and every at in was.members.size..now.members.size {
-    not now.members[at].is_complete and keys.has(now.members[at].key)
+    not now.members[at].history.is_complete() and keys.has(now.members[at].key)
   }
 }
 
@@ -119,7 +120,7 @@ spec fn takes_in(was: Dimension, now: Dimension, arrivals: [Arrival]) -> Bool {
   now.members.size >= was.members.size
     and every at, member in now.members {
       was.members.get(at) == member
-        or (member.is_complete and arrivals.any(arrival => arrival.key == member.key))
+        or (member.history.is_complete() and arrivals.any(arrival => arrival.key == member.key))
     }
     and if has_each_key_once(arrivals) {
       is_after_one_load(now, was) and every arrival in arrivals { has_arrival(now, arrival) }
@@ -134,5 +135,5 @@ pub spec fn has_each_key_once(arrivals: [Arrival]) -> Bool {
 
 spec fn has_arrival(dimension: Dimension, arrival: Arrival) -> Bool {
   dimension.surrogates.get(arrival.key) is some(surrogate)
-    and dimension.members[surrogate - 1].attributes == arrival.attributes
+    and dimension.members[surrogate - 1].history.undated.last() == arrival.attributes
 }

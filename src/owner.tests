@@ -72,6 +72,5 @@ test "in any order, two lookups and a delivery of one key leave one complete mem
   expect concurrency_check.find_violation(List<(Kind, Name)>(), calls, fits) is none
 
   members = dimensions.customers.members.sorted_by(member => Text(member.key))
-  expect members.map(member => (member.attributes[0], member.earlier.size, member.is_complete))
-    == [("york", 0, true), ("Unknown", 0, false)]
+  expect members.map(member => member.history.undated) == [[["york"]], []]
 }

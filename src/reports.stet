@@ -18,17 +18,18 @@ fn write_members<E>(dimension: Dimension, kind: Kind, add: fn([u8]) fails E) {
   header: List<Text> = ["surrogate", kind.name, "version", "status"]
   add(csv_line(header + warehouse.attribute_columns(kind)))
   for at, member in dimension.members {
-    for index, attributes in member.earlier + [member.attributes] {
-      status = status_of(member, version: index + 1)
+    versions = member.history.versions(dimension.defaults)
+    for index, attributes in versions {
+      status = status_of(member, is_last: index == versions.size - 1)
       cells: List<Text> = ["{at + 1}", "{member.key}", "{index + 1}", status]
       add(csv_line(cells + attributes))
     }
   }
 }
 
-fn status_of(member: dimension.Member, version: Int) -> Str {
-  if version <= member.earlier.size { return "superseded" }
-  if member.is_complete { "complete" } else { "placeholder" }
+fn status_of(member: dimension.Member, is_last: Bool) -> Str {
+  if not is_last { return "superseded" }
+  if member.history.is_complete() { "complete" } else { "placeholder" }
 }
 
 fn write_sales<E>(warehouse: Warehouse, add: fn([u8]) fails E) {
@@ -56,12 +57,12 @@ fn csv_line(cells: [Text]) -> Text {
 pub fn describe_changes(was: Dimension, now: Dimension) -> Text {
   var filled = 0, changed = 0
   for at, member in was.members {
-    if not member.is_complete and now.members[at].is_complete { filled += 1 }
-    if now.members[at].earlier.size > member.earlier.size { changed += 1 }
+    if now.members[at].history == member.history { continue }
+    if member.history.is_complete() { changed += 1 } else { filled += 1 }
   }
 
   added = now.members.size - was.members.size
-  waiting = now.members.count(member => not member.is_complete)
+  waiting = now.members.count(member => not member.history.is_complete())
   noun = if waiting == 1 { "placeholder" } else { "placeholders" }
   "{added} new, {filled} filled, {changed} changed, {waiting} {noun} left"
 }

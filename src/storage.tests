@@ -31,7 +31,7 @@ fn has_one_surrogate_for_each_key() -> Bool {
   Set.of(keys).size == keys.size
     and current.sales.all((id, fact) => Text(id).starts_with("{keys[fact.customer - 1]}-"))
     and current.sales.get(warehouse.SaleId("cy-1"))?.customer == 1
-    and members.all(member => member.earlier.is_empty())
+    and members.all(member => member.history.versions(["Unknown"]).size == 1)
 }
 
 test "each key has one surrogate throughout racing loads, crashes and disk failures" {
@@ -52,7 +52,9 @@ test "each key has one surrogate throughout racing loads, crashes and disk failu
 
   current = read("dw")
   expect current.sales.size == 5
-  expect current.dimensions.customers.members.map(member => member.attributes[0]).sorted()
+  expect current.dimensions.customers.members
+      .map(member => member.history.versions(["Unknown"])[0][0])
+      .sorted()
     == ["Ann Lee", "Unknown", "Unknown"]
 }
 
