@@ -1,7 +1,8 @@
 // A dimension's members, and the rules for their surrogates and placeholders.
 import bytes { Bytes }
-import ./history { Attributes, History, is_after_arrival, keeps_history }
+import ./history { History, is_after_arrival, keeps_history }
 import ./natural_key { NaturalKey }
+import ./timeline { Attributes }
 
 // Surrogates count from 1 in each dimension.
 pub type Surrogate = Int where it >= 1

@@ -1,8 +1,6 @@
 // What the feeds have said of one member, and the versions that follow from it.
 import bytes { Bytes }
-
-// A member's value for each of its dimension's attribute columns, in order.
-pub type Attributes = List<Text>
+import ./timeline { Attributes }
 
 // `undated` has a version for each change in the feeds, oldest first. A member that no feed has
 // listed is a placeholder.

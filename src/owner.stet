@@ -2,8 +2,8 @@
 // workers that meet a new key at the same moment can't both make a placeholder for it.
 import server/mailbox
 import ./dimension { Dimension, Surrogate, is_after_one_load }
-import ./history { Attributes }
 import ./natural_key { NaturalKey }
+import ./timeline { Attributes }
 import ./warehouse { Dimensions, Kind }
 
 // A real member, from a dimension's feed.

@@ -1,0 +1,106 @@
+// What dated feeds have said of one member, day by day. Every day has to be remembered, and not
+// just the changes, because a late feed may fall between two of them or disagree with one.
+import bytes { Bytes }
+import time
+
+pub type Day = time.DayNumber
+
+// A member's value for each of its dimension's attribute columns, in order.
+pub type Attributes = List<Text>
+
+// Consecutive days on which the feeds all said the same. `said` is a position in `distinct`.
+pub data Run { first: Day, last: Day, said: Size } where first <= last
+
+// A year of daily feeds takes one run for each change or missed day, and no repeated text.
+pub type Timeline {
+  pub readonly distinct: List<Attributes> = [],
+  pub readonly runs: List<Run> = [],
+}
+  claim every run in @runs { run.said < @distinct.size }
+  claim every at in 1..@runs.size { @runs[at - 1].last < @runs[at].first }
+
+pub Timeline is Bytes
+
+pub fn Timeline.new() -> Timeline { Timeline {} }
+
+pub fn Timeline.is_empty(self) -> Bool { @runs.is_empty() }
+
+// Whether a feed for this day gave the member these attributes.
+pub spec fn Timeline.says(self, day: Int, attributes: Attributes) -> Bool {
+  any run in @runs {
+    run.first <= day <= run.last and @distinct[run.said] == attributes
+  }
+}
+
+// Returns none if no feed for this day has listed the member.
+pub fn Timeline.said_on(self, day: Day) -> read Attributes? {
+  claim every attributes: Attributes { (result == attributes) == @says(day, attributes) }
+
+  run = try @runs.get(@position_of(day))
+  if run.first <= day { @distinct[run.said] } else { none }
+}
+
+// Returns the position of the run that has this day, or else of the first run after it.
+fn Timeline.position_of(self, day: Day) -> Int {
+  claim 0 <= result <= @runs.size
+  claim every at, run in @runs { (run.last < day) == (at < result) }
+  claim every at, run in @runs { at <= result or day < run.first }
+
+  @runs.partition_point(run => run.last < day)
+}
+
+// Remembers what a feed said. If that's known already, nothing changes.
+pub fn Timeline.record(edit self, day: Day, attributes: Attributes) {
+  require @said_on(day) is none or @said_on(day) == attributes
+  claim is_after_record(self, old self, day, attributes)
+
+  if @said_on(day) is not none { return }
+  at = @position_of(day)
+  said = @distinct.find(attributes) else @distinct.size
+  if said == @distinct.size { @distinct.push(attributes) }
+
+  @runs.insert(at, Run { first: day, last: day, said })
+  join_to_previous(edit @runs, at + 1)
+  join_to_previous(edit @runs, at)
+}
+
+// Makes one run of two, if they touch and say the same.
+fn join_to_previous(edit runs: List<Run>, at: Int) {
+  if not 0 < at < runs.size { return }
+  if runs[at - 1].last + 1 == runs[at].first and runs[at - 1].said == runs[at].said {
+    runs[at - 1].last = runs[at].last
+    _ = runs.remove(at)
+  }
+}
+
+// It says what it said before, and this, and nothing else.
+pub spec fn is_after_record(
+  now: Timeline,
+  was: Timeline,
+  day: Day,
+  attributes: Attributes,
+) -> Bool {
+  every any_day: Int, said: Attributes {
+    now.says(any_day, said) == (was.says(any_day, said) or (any_day == day and said == attributes))
+  }
+    and (now == was or not was.says(day, attributes))
+    and (now.runs.size == 1 or not was.is_empty())
+}
+
+pub spec fn forgets_nothing(was: Timeline, now: Timeline) -> Bool {
+  every day: Int, attributes: Attributes {
+    now.says(day, attributes) or not was.says(day, attributes)
+  }
+}
+
+// Returns whether this says all that `was` did.
+pub fn Timeline.includes(self, was: Timeline) -> Bool {
+  claim result == forgets_nothing(was, self)
+
+  was.runs.all(earlier => {
+    run = @runs.get(@position_of(earlier.first)) else return false
+    run.first <= earlier.first
+      and earlier.last <= run.last
+      and @distinct[run.said] == was.distinct[earlier.said]
+  })
+}
