@@ -1,8 +1,8 @@
 // A dimension's members, and the rules for their surrogates and placeholders.
 import bytes { Bytes }
-import ./history { History, is_after_arrival, keeps_history }
+import ./history { History, Refusal, is_after_arrival, keeps_history }
 import ./natural_key { NaturalKey }
-import ./timeline { Attributes }
+import ./timeline { Attributes, Day }
 
 // Surrogates count from 1 in each dimension.
 pub type Surrogate = Int where it >= 1
@@ -84,12 +84,26 @@ pub fn Dimension.look_up(edit self, key: NaturalKey) -> Surrogate {
   @members.size
 }
 
+// Returns why a feed's row is bad, given those that were loaded before it.
+pub fn Dimension.refusal(self, key: NaturalKey, attributes: Attributes, as_of: Day?) -> Refusal? {
+  claim result == @history_of(key).refusal(attributes, as_of)
+
+  known = try @surrogates.get(key)
+  @members[known - 1].history.refusal(attributes, as_of)
+}
+
 // Takes in a real member from the dimension's feed, and returns its surrogate.
-pub fn Dimension.receive(edit self, key: NaturalKey, attributes: Attributes) -> Surrogate {
+pub fn Dimension.receive(
+  edit self,
+  key: NaturalKey,
+  attributes: Attributes,
+  as_of: Day? = none,
+) -> Surrogate {
+  require @refusal(key, attributes, as_of) is none
   claim @surrogates.get(key) == result
   claim @members[result - 1].history.is_complete()
   claim every at, was in old @members { at == result - 1 or @members[at] == was }
-  claim is_after_arrival(@history_of(key), (old self).history_of(key), attributes)
+  claim is_after_arrival(@history_of(key), (old self).history_of(key), attributes, as_of)
   claim if (old @surrogates).get(key) is some(known) {
     result == known and @members.size == (old @members).size
   } else {
@@ -97,7 +111,7 @@ pub fn Dimension.receive(edit self, key: NaturalKey, attributes: Attributes) -> 
   }
 
   surrogate = @look_up(key)
-  @members[surrogate - 1].history.receive(attributes)
+  @members[surrogate - 1].history.receive(attributes, as_of)
   surrogate
 }
 

@@ -40,6 +40,17 @@ test "a real member whose attributes are the defaults isn't a placeholder" {
   expect customers.members == [complete(ann, "York", earlier: [["Unknown"]])]
 }
 
+test "a dated feed fills a placeholder in place, and binds only the members that it lists" {
+  var customers = Dimension(["Unknown"])
+  _ = customers.look_up(ann)
+  expect customers.receive(ann, ["Leeds"], as_of: 5) == 1
+  expect customers.members[0].history.is_complete()
+  expect customers.members[0].history.versions(customers.defaults) == [["Leeds"]]
+  expect customers.refusal(ann, ["York"], 5) == :disagrees
+  expect customers.refusal(ann, ["Leeds"], none) == :needs_date
+  expect customers.refusal(bo, ["York"], each(5, none)) is none
+}
+
 // Ann is the only member, and has arrived once for each city. With no city, she's a placeholder.
 fn ann_in(cities: Str) -> Dimension {
   var customers = Dimension(["Unknown"])

@@ -40,6 +40,9 @@ pub fn Timeline.said_on(self, day: Day) -> read Attributes? {
   if run.first <= day { @distinct[run.said] } else { none }
 }
 
+// Returns what the earliest feed said.
+pub fn Timeline.earliest(self) -> read Attributes? { @distinct[(try @runs.first()).said] }
+
 // Returns the position of the run that has this day, or else of the first run after it.
 fn Timeline.position_of(self, day: Day) -> Int {
   claim 0 <= result <= @runs.size

@@ -1,0 +1,62 @@
+const defaults: Attributes = ["Unknown"]
+
+// Takes in rows such as "Leeds", which is undated, and "York@5", which is as of day 5.
+fn history_of(rows: Str) -> History {
+  var history = History {}
+  for row in rows.words() {
+    (city, day) = row.cut('@')
+    as_of = Day.of(day?.to_int() else Int.max_value())
+    if history.refusal([Text(city)], as_of) is some(refusal) { fail refusal }
+    history.receive([Text(city)], as_of)
+  }
+
+  history
+}
+
+// Returns the versions in the same form, with those that are never in force in brackets.
+fn versions_after(rows: Str) -> Text {
+  history = history_of(rows) catch refusal { return refusal.name }
+  never_in_force = history.versions_never_in_force().map(attributes => "({attributes[0]})")
+  in_force = history.versions_in_force(defaults).map(version => match version.from {
+    none => version.attributes[0]
+    some(day) => "{version.attributes[0]}@{day}"
+  })
+
+  (never_in_force + in_force).join(" ")
+}
+
+test versions_after {
+  ""                               => "Unknown"
+  "Leeds@5"                        => "Leeds"  // It fills the placeholder.
+  "Leeds@5 Leeds@9 Leeds@1"        => "Leeds"
+  "Leeds@5 York@1"                 => "York Leeds@5"
+  "Leeds@1 York@9 York@5"          => "Leeds York@5"          // A start moves.
+  "Leeds@1 Leeds@9 York@5"         => "Leeds York@5 Leeds@9"  // A version splits.
+  "Leeds@1 Leeds@9 Leeds@6 York@5" => "Leeds York@5 Leeds@6"
+  "Leeds@1 York@9 Hull@5"          => "Leeds Hull@5 York@9"
+  "Hull Leeds"                     => "(Hull) Leeds"
+  "Hull Leeds Leeds@5"             => "(Hull) Leeds"
+  "Hull Leeds Hull@5"              => "(Hull) Leeds Hull@5"
+  "Leeds Leeds@5 York@-719528"     => "Leeds York@-719528 Leeds@5"
+  "Leeds@5 York@2932896"           => "Leeds York@2932896"
+  "Leeds@5 Leeds@5"                => "Leeds"
+  "Leeds@5 York@5"                 => "disagrees"
+  "Leeds@4 Leeds@5 Leeds@6 York@5" => "disagrees"
+  "Leeds@5 Leeds"                  => "needs_date"
+}
+
+fn can_follow(was: Str, now: Str) -> Bool { history_of(now).follows(history_of(was)) }
+
+test can_follow {
+  "", "Leeds@5"                                => true
+  "Leeds", "Leeds York@5"                      => true
+  "Leeds@4 Leeds@6", "Leeds@4 Leeds@5 Leeds@6" => true
+  "Leeds@4 Leeds@6", "Leeds@4 York@5 Leeds@6"  => true
+  "", "Unknown@1 Leeds@5"                      => false  // She was filled by opening a version.
+  "", "Unknown Leeds@5"                        => false
+  "Leeds@5", ""                                => false
+  "Leeds@5", "York@5"                          => false
+  "Leeds@4 Leeds@5", "Leeds@4"                 => false  // A day was forgotten.
+  "Leeds@5", "Hull Leeds@5"                    => false  // An undated row came after a dated one.
+  "Hull Leeds@5", "Leeds@5"                    => false
+}
