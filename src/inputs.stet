@@ -2,8 +2,11 @@
 import csv
 import time
 import unicode
+import ./dimension { Dimension }
+import ./history { Refusal }
 import ./natural_key { NaturalKey }
 import ./owner { Arrival }
+import ./timeline { Day }
 import ./warehouse { Amount, Kind, SaleId }
 
 pub data BadRow { line: Int, problem: Text }
@@ -67,9 +70,16 @@ fn Rows.sale(self) -> Sale {
   Sale { line: @reader.line, id: SaleId(Text(id)), date, customer, product, quantity, amount }
 }
 
-// Returns each member that a feed lists, once. A feed says what its members are now, so if two rows
-// disagree about one, there's no telling which is right.
-pub fn read_feed(text: Str, kind: Kind) -> List<Arrival> {
+// Returns each member that a feed lists, once. A feed says what its members are at one time, so if
+// two rows disagree about one, there's no telling which is right. Nor may a row clash with
+// `loaded`.
+pub fn read_feed(text: Str, kind: Kind, as_of: Day?, loaded: Dimension) -> List<Arrival> {
+  claim if succeeds {
+    every arrival in result {
+      arrival.as_of == as_of and loaded.refusal(arrival.key, arrival.attributes, as_of) is none
+    }
+  }
+
   claim if succeeds { owner.has_each_key_once(result) }
   claim if succeeds {
     every Rows.key(_, _) returned key { result.any(arrival => arrival.key == key) }
@@ -96,11 +106,20 @@ pub fn read_feed(text: Str, kind: Kind) -> List<Arrival> {
       fail rows.bad("this {kind.name} has other attributes on line {first.line}")
     }
 
+    if loaded.refusal(key, attributes, as_of) is some(refusal) {
+      fail rows.bad("this {kind.name} {problem_of(refusal)}")
+    }
+
     first_rows[key] = FirstRow { line: rows.reader.line, arrival: arrivals.size }
-    arrivals.push(Arrival { key, attributes })
+    arrivals.push(Arrival { key, attributes, as_of })
   }
 
   arrivals
+}
+
+table problem_of(refusal: Refusal) -> Str {
+  :needs_date => "has been in a dated feed, so it needs --as-of"
+  :disagrees  => "was already loaded with other attributes for this date"
 }
 
 data FirstRow { line: Int, arrival: Size }

@@ -50,16 +50,18 @@ test "batches hold every sale once, in order" {
   expect all.flat_map(batch => batch.map(sale => "{sale.id}")) == List.filled_by(count, n => "{n}")
 }
 
+fn first_feed(text: Str, kind: Kind) -> List<Arrival> { read_feed(text, kind, none, Dimension([])) }
+
 test "a feed may repeat a member, but not disagree with itself" {
   feed = "customer,name,city,country\nC1,Ann,Leeds,\n c1,Ann,Leeds,\n"
-  expect read_feed(feed, :customer)
+  expect first_feed(feed, :customer)
     == [Arrival { key: NaturalKey("c1"), attributes: ["Ann", "Leeds", ""] }]
-  expect read_feed(feed + "C1,Ann,York,\n", :customer) fails BadRow {
+  expect first_feed(feed + "C1,Ann,York,\n", :customer) fails BadRow {
     line: 4,
     problem: "this customer has other attributes on line 2",
   }
 
-  expect read_feed(feed, :product) fails BadRow {
+  expect first_feed(feed, :product) fails BadRow {
     line: 1,
     problem: "the header has no column named product",
   }
@@ -122,6 +124,6 @@ test "no extra columns change what's read, wherever they are" (extras: List<Extr
     ("city", "Leeds"),
     ("country", "UK"),
   ]
-  expect read_feed(file_with(member, extras), :customer)
+  expect first_feed(file_with(member, extras), :customer)
     == [Arrival { key: NaturalKey("c1"), attributes: ["Ann", "Leeds", "UK"] }]
 }

@@ -4,16 +4,16 @@ import cores
 import io
 import tasks
 import server/mailbox
-import ./dimension { Surrogate }
+import ./dimension { Dimension, Surrogate }
 import ./inputs { BadRow, Sale }
-import ./natural_key { NaturalKey }
-import ./owner { Owner, Request }
+import ./owner { Arrival, Owner, Request }
+import ./timeline { Day }
 import ./warehouse { Dimensions, Fact, Kind, SaleId, Warehouse, keeps_all }
 
 // How many rows a worker sends to the owner in one request.
 pub type BatchSize = Size where it > 0
 
-pub type Input = partition(Path) | feed(Kind, Path)
+pub type Input = partition(Path) | feed(Kind, Path, as_of: Day?)
 pub data BadInput { file: Path, row: BadRow }
 
 // A sale whose natural keys have been replaced by surrogates.
@@ -22,8 +22,9 @@ data KeyedSale { line: Int, id: SaleId, fact: Fact }
 // Returns how many sales were skipped because they'd been loaded already. After a failure, the
 // warehouse may hold part of the load, and mustn't be saved.
 pub fn load(edit warehouse: Warehouse, files: [Input], batch_size: BatchSize = 4096) -> Int {
-  // With two feeds for one dimension, the order of a member's versions would depend on the race.
-  require Kind.all.all(kind => files.count(file => file is :feed(fed, _) and fed == kind) <= 1)
+  // With two feeds for one dimension, the order of a member's versions would depend on the race,
+  // and neither feed would be checked against the other.
+  require Kind.all.all(kind => files.count(file => file is :feed(fed, _, _) and fed == kind) <= 1)
 
   claim keeps_all(old warehouse, warehouse)
 
@@ -46,7 +47,7 @@ pub fn load(edit warehouse: Warehouse, files: [Input], batch_size: BatchSize = 4
     }
   }
 
-  // No member in a feed is left as a placeholder.
+  // No member in a feed is left as a placeholder, and each dated row is remembered.
   claim if succeeds {
     is_any_reply_misdelivered() or have_all_arrived(warehouse.dimensions)
   }
@@ -107,7 +108,7 @@ fn add_sales(edit warehouse: Warehouse, take sales: List<KeyedSale>, file: Input
 
 fn Input.path(self) -> Path {
   match self {
-    :partition(path) | :feed(_, path) => path
+    :partition(path) | :feed(_, path, _) => path
   }
 }
 
@@ -144,7 +145,7 @@ fn run_workers(
     // fails, the others and the owner are canceled.
     tasks.all(
       () => {
-        sales_by_file = cores.map(files, file => work_through(file, batch_size))
+        sales_by_file = cores.map(files, file => work_through(file, dimensions, batch_size))
         Owner.close()
         sales_by_file
       },
@@ -153,14 +154,16 @@ fn run_workers(
   }
 }
 
-// Returns a partition's sales. A feed has none, and its members go straight to the owner.
-fn work_through(file: Input, batch_size: BatchSize) -> List<KeyedSale> {
+// Returns a partition's sales. A feed has none, and its members go straight to the owner, once
+// they've been checked against the dimensions as they were before this load.
+fn work_through(file: Input, loaded: Dimensions, batch_size: BatchSize) -> List<KeyedSale> {
   // The file is read to its end, as the kind of file that it was given as.
   claim if succeeds {
     any io.read_text(path, _) returned text {
       match file {
         :partition(named) => path == named and keyed_sales(text) returned _
-        :feed(kind, named) => path == named and inputs.read_feed(text, kind) returned _
+        :feed(kind, named, as_of) =>
+          path == named and inputs.read_feed(text, kind, as_of) returned _
       }
     }
   }
@@ -181,8 +184,8 @@ fn work_through(file: Input, batch_size: BatchSize) -> List<KeyedSale> {
   text = io.read_text(file.path())
   match file {
     :partition(_) => keyed_sales(text, batch_size)
-    :feed(kind, _) => {
-      deliver_feed(text, kind, batch_size)
+    :feed(kind, _, as_of) => {
+      deliver_feed(text, kind, as_of, loaded.of(kind), batch_size)
       []
     }
   } catch BadRow(row) {
@@ -228,17 +231,17 @@ fn with_surrogates(sales: [Sale]) -> List<KeyedSale> {
   })
 }
 
-fn deliver_feed(text: Str, kind: Kind, batch_size: BatchSize) {
+fn deliver_feed(text: Str, kind: Kind, as_of: Day?, loaded: Dimension, batch_size: BatchSize) {
   claim every dimensions: Dimensions {
     if succeeds and replies_fit(dimensions) { have_all_arrived(dimensions) }
   }
 
-  arrivals = inputs.read_feed(text, kind)
+  arrivals = inputs.read_feed(text, kind, as_of, loaded)
   var delivered = 0
   while delivered < arrivals.size {
     invariant every dimensions: Dimensions {
       if replies_fit(dimensions) {
-        every at in 0..delivered { is_complete(dimensions, kind, arrivals[at].key) }
+        every at in 0..delivered { has_arrived(dimensions, kind, arrivals[at]) }
       }
     }
 
@@ -297,14 +300,14 @@ spec fn were_all_read(sales: [KeyedSale]) -> Bool {
 }
 
 spec fn have_all_arrived(dimensions: Dimensions) -> Bool {
-  every inputs.read_feed(_, kind) returned arrivals {
-    every arrival in arrivals { is_complete(dimensions, kind, arrival.key) }
+  every inputs.read_feed(_, kind, _, _) returned arrivals {
+    every arrival in arrivals { has_arrived(dimensions, kind, arrival) }
   }
 }
 
-spec fn is_complete(dimensions: Dimensions, kind: Kind, key: NaturalKey) -> Bool {
+spec fn has_arrived(dimensions: Dimensions, kind: Kind, arrival: Arrival) -> Bool {
   opaque
 
-  dimensions.of(kind).surrogates.get(key) is some(surrogate)
-    and dimensions.of(kind).members[surrogate - 1].history.is_complete()
+  dimensions.of(kind).surrogates.get(arrival.key) is some(surrogate)
+    and owner.is_taken_in(arrival, dimensions.of(kind).members[surrogate - 1].history)
 }

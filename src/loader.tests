@@ -1,4 +1,5 @@
 import system { FakeDisk }
+import ./natural_key { NaturalKey }
 
 const header = "sale,date,customer,product,quantity,amount\n"
 const north = header + "n1,2027-01-04,Ann,tea,1,3\nn2,2027-01-04,bo,jam,1,4\n"
@@ -32,7 +33,8 @@ fn joined(warehouse: Warehouse) -> List<Text> {
 }
 
 test "however partitions and a feed race, each sale joins to its one member" {
-  files: List<Input> = [:partition("north"), :partition("south"), :feed(:customer, "customers")]
+  feed = Input.feed(:customer, "customers", each(none, 5))
+  files: List<Input> = [:partition("north"), :partition("south"), feed]
   batch_size = each(1, 2, 3)
   var warehouse = Warehouse()
   expect simulate(only: [], () => load(edit warehouse, files, batch_size)) == 0
@@ -66,7 +68,7 @@ test "a feed fills each of its placeholders, however it's cut into batches" {
   batch_size = each(1, 2, 3, 4)
   var warehouse = Warehouse()
   _ = load(edit warehouse, [:partition("north")])
-  _ = load(edit warehouse, [:feed(:product, "products")], batch_size)
+  _ = load(edit warehouse, [:feed(:product, "products", none)], batch_size)
   expect warehouse.dimensions.products.members.map(member => "{member.key} {names(member)}")
     == ["tea Tea", "jam Jam", "fig Fig"]
 }
@@ -110,7 +112,7 @@ table keys_of_sale(id: Str) -> (Text, Text) {
 
 // Runs the worker that `load` runs, and records the surrogates on the sales that it returns.
 fn watch_worker(file: Input, batch_size: BatchSize) {
-  for sale in work_through(file, batch_size) {
+  for sale in work_through(file, Dimensions(), batch_size) {
     (customer, product) = keys_of_sale(Text(sale.id))
     Sightings.add(:customer, NaturalKey(customer), sale.fact.customer)
     Sightings.add(:product, NaturalKey(product), sale.fact.product)
@@ -142,8 +144,8 @@ test "at every moment of a race, each key has one surrogate of its own"
   files: List<Input> = [
     :partition("north"),
     :partition("south"),
-    :feed(:customer, "customers"),
-    :feed(:product, "products"),
+    :feed(:customer, "customers", none),
+    :feed(:product, "products", none),
   ]
   batch_size = each(1, 2)
   always(

@@ -3,6 +3,7 @@ import cli
 import error
 import io
 import system
+import time
 import ./loader { BadInput, Input }
 import ./reports { Table }
 import ./saved_file
@@ -45,15 +46,17 @@ type Command =
 data Feeds {
   customers: cli.File?,  // a feed with the columns customer, name, city and country
   products: cli.File?,   // a feed with the columns product, name, brand and category
-}
+  as_of: time.Date?,     // the date on which the feeds describe their members
+} where as_of is none or customers is not none or products is not none, "--as-of needs a feed"
 
 Options is cli.Cli { warehouse as "--warehouse DIR", command as "COMMAND" }
-Feeds is cli.Cli
+Feeds is cli.Cli { as_of as "--as-of YYYY-MM-DD" }
 
 fn input_files(partitions: [cli.File], feeds: Feeds) -> List<Input> {
   var files = partitions.map(file => Input.partition(file.path()))
-  if feeds.customers is some(file) { files.push(:feed(:customer, file.path())) }
-  if feeds.products is some(file) { files.push(:feed(:product, file.path())) }
+  as_of = feeds.as_of?.day_number()
+  if feeds.customers is some(file) { files.push(:feed(:customer, file.path(), as_of)) }
+  if feeds.products is some(file) { files.push(:feed(:product, file.path(), as_of)) }
   files
 }
 

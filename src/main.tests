@@ -65,6 +65,81 @@ test "early facts load at once, and keep their surrogates as members arrive and 
   })
 }
 
+// Loads a feed in which Ann Lee lives in this city.
+fn load_ann(city: Str, as_of: Str) -> CommandResult {
+  write_file("ann", customers_header + "c1,Ann Lee,{city},UK\n")
+  latefacts("load --as-of {as_of} --customers ann")
+}
+
+fn customers_line(loaded: CommandResult) -> Text { loaded.stdout.lines()[1] }
+
+test "a late feed splits a version or moves its start, and only that counts as a change"
+    with scenarios {
+  with_tool(() => {
+    expect latefacts("load south").exit_code == 0
+    for (city, as_of, counts) in [
+      ("Leeds", "2027-03-01", "1 filled, 0 changed"),
+      ("Leeds", "2027-01-10", "0 filled, 0 changed"),
+      ("York", "2027-02-01", "0 filled, 1 changed"),
+      ("York", "2027-02-10", "0 filled, 0 changed"),
+      ("York", "2027-01-20", "0 filled, 1 changed"),
+    ] {
+      expect customers_line(load_ann(city, as_of))
+        == "customers: 0 new, {counts}, 0 placeholders left"
+    }
+
+    expect rows("customers") == [
+      "1,c1,1,superseded,Ann Lee,Leeds,UK",
+      "1,c1,2,superseded,Ann Lee,York,UK",
+      "1,c1,3,complete,Ann Lee,Leeds,UK",
+    ]
+  })
+}
+
+test "a row for a date that's loaded changes nothing, and is bad if it disagrees or has no date"
+    with scenarios {
+  with_tool(() => {
+    for day in 1..=3 { expect load_ann("Leeds", "2027-01-0{day}").exit_code == 0 }
+    saved = read_file_bytes("dw/warehouse.bin")
+    expect load_ann("Leeds", "2027-01-02").exit_code == 0
+    expect load_ann("York", "2027-01-02") == failure(
+      1,
+      "ann: line 2: this customer was already loaded with other attributes for this date",
+    )
+    expect latefacts("load north --customers customers") == failure(
+      1,
+      "customers: line 2: this customer has been in a dated feed, so it needs --as-of",
+    )
+    expect read_file_bytes("dw/warehouse.bin") == saved
+  })
+}
+
+test "--as-of needs a real date and a feed" with scenarios {
+  with_tool(() => {
+    for date in ["2027-02-29", "2027-1-10", "20270110", "2027-01-10T00:00:00Z", "+027-01-10", ""] {
+      expect latefacts("load --as-of={date} --customers customers").exit_code == 2
+    }
+
+    expect latefacts("load --as-of 2027-01-10").exit_code == 2
+    expect latefacts("load --as-of 2027-01-10 north").exit_code == 2
+    expect latefacts("load --as-of 2027-01-10 --as-of 2027-01-11 --customers customers").exit_code
+      == 2
+    expect read_file_bytes("dw/warehouse.bin") is none
+  })
+}
+
+test "two dated loads at once act as if one ran after the other" with scenarios {
+  date = each("2027-01-10", "2027-01-11")
+  with_tool(() => {
+    write_file("moved", customers_header + "c1,Ann Lee,York,UK\n")
+    check_concurrent(
+      "--warehouse dw load --as-of 2027-01-10 --customers customers",
+      "--warehouse dw load --as-of {date} --customers moved",
+      reads: show_all,
+    )
+  })
+}
+
 test "a Turkish name fills the placeholder that its capitals made" with scenarios {
   with_tool(() => {
     write_file("loud", sales_header + "t1,2027-01-04,YILDIZ,tea,1,1\nt2,2027-01-04,İPEK,tea,1,1\n")

@@ -2,12 +2,13 @@
 // workers that meet a new key at the same moment can't both make a placeholder for it.
 import server/mailbox
 import ./dimension { Dimension, Surrogate, is_after_one_load }
+import ./history { History, is_after_arrival }
 import ./natural_key { NaturalKey }
-import ./timeline { Attributes }
+import ./timeline { Attributes, Day }
 import ./warehouse { Dimensions, Kind }
 
-// A real member, from a dimension's feed.
-pub data Arrival { key: NaturalKey, attributes: Attributes }
+// A real member, from a dimension's feed. `as_of` is the feed's date, if it has one.
+pub data Arrival { key: NaturalKey, attributes: Attributes, as_of: Day? = none }
 
 // Requests come in batches, since a call to another core costs far more than a lookup.
 pub type Request = look_up(Kind, List<NaturalKey>) | deliver(Kind, List<Arrival>)
@@ -71,7 +72,7 @@ fn receive_all(edit members: Dimension, arrivals: [Arrival]) -> List<Surrogate> 
 
   var surrogates = List<Surrogate>()
   for arrival in arrivals {
-    surrogates.push(members.receive(arrival.key, arrival.attributes))
+    surrogates.push(members.receive(arrival.key, arrival.attributes, arrival.as_of))
   }
 
   surrogates
@@ -82,13 +83,14 @@ pub fn look_up(kind: Kind, take keys: List<NaturalKey>) -> List<Surrogate> {
   mailbox.call(Owner, :look_up(kind, keys))
 }
 
-// Hands over real members, and returns their surrogates.
+// Hands over real members, and returns their surrogates. None may be one that its dimension
+// refuses.
 pub fn deliver(kind: Kind, take arrivals: List<Arrival>) -> List<Surrogate> {
   mailbox.call(Owner, :deliver(kind, arrivals))
 }
 
 // Whether the reply has the surrogate that these dimensions have for each item in the request, and
-// each member that it delivered is complete.
+// each member that it delivered has been taken in.
 pub spec fn is_true_of(dimensions: Dimensions, request: Request, reply: [Surrogate]) -> Bool {
   match request {
     :look_up(kind, keys) => are_surrogates_of(dimensions.of(kind), keys, reply)
@@ -104,8 +106,14 @@ spec fn are_surrogates_of(members: Dimension, keys: [NaturalKey], surrogates: [S
 spec fn have_arrived(dimension: Dimension, arrivals: [Arrival], surrogates: [Surrogate]) -> Bool {
   surrogates.size == arrivals.size and every at, arrival in arrivals {
     dimension.surrogates.get(arrival.key) == surrogates[at]
-      and dimension.members[surrogates[at] - 1].history.is_complete()
+      and is_taken_in(arrival, dimension.members[surrogates[at] - 1].history)
   }
+}
+
+// The member is complete, and if its feed was dated, it has those attributes on that date.
+pub spec fn is_taken_in(arrival: Arrival, history: History) -> Bool {
+  history.is_complete()
+    and if arrival.as_of is some(day) { history.dated.says(day, arrival.attributes) }
 }
 
 spec fn only_adds_placeholders(was: Dimension, now: Dimension, keys: [NaturalKey]) -> Bool {
@@ -123,7 +131,7 @@ spec fn takes_in(was: Dimension, now: Dimension, arrivals: [Arrival]) -> Bool {
         or (member.history.is_complete() and arrivals.any(arrival => arrival.key == member.key))
     }
     and if has_each_key_once(arrivals) {
-      is_after_one_load(now, was) and every arrival in arrivals { has_arrival(now, arrival) }
+      is_after_one_load(now, was) and every arrival in arrivals { has_arrival(was, now, arrival) }
     }
 }
 
@@ -133,7 +141,12 @@ pub spec fn has_each_key_once(arrivals: [Arrival]) -> Bool {
   }
 }
 
-spec fn has_arrival(dimension: Dimension, arrival: Arrival) -> Bool {
-  dimension.surrogates.get(arrival.key) is some(surrogate)
-    and dimension.members[surrogate - 1].history.undated.last() == arrival.attributes
+spec fn has_arrival(was: Dimension, now: Dimension, arrival: Arrival) -> Bool {
+  now.surrogates.has(arrival.key)
+    and is_after_arrival(
+      now.history_of(arrival.key),
+      was.history_of(arrival.key),
+      arrival.attributes,
+      arrival.as_of,
+    )
 }

@@ -57,8 +57,14 @@ fn csv_line(cells: [Text]) -> Text {
 pub fn describe_changes(was: Dimension, now: Dimension) -> Text {
   var filled = 0, changed = 0
   for at, member in was.members {
-    if now.members[at].history == member.history { continue }
-    if member.history.is_complete() { changed += 1 } else { filled += 1 }
+    before = member.history
+    after = now.members[at].history
+    if after == before { continue }
+    if not before.is_complete() {
+      filled += 1
+    } else if after.versions_in_force(now.defaults) != before.versions_in_force(was.defaults) {
+      changed += 1
+    }
   }
 
   added = now.members.size - was.members.size

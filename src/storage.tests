@@ -38,7 +38,7 @@ test "each key has one surrogate throughout racing loads, crashes and disk failu
   load_and_save([:partition("east")])
   loads: List<List<Input>> = [
     [:partition("north"), :partition("south")],
-    [:partition("south"), :feed(:customer, "customers")],
+    [:partition("south"), :feed(:customer, "customers", none)],
   ]
   always(has_one_surrogate_for_each_key, () => {
     simulate(() => sim.with_crashes(() => {
