@@ -41,7 +41,7 @@ data Options {
 
 type Command =
   | load(partitions: List<cli.File>, Feeds)  // load CSV files of sales, customers and products
-  | show(table: Table)                       // print customers, products or sales as CSV
+  | show(table: Table)                       // print a table or a history as CSV
 
 data Feeds {
   customers: cli.File?,  // a feed with the columns customer, name, city and country

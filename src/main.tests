@@ -14,6 +14,7 @@ const show_all: List<Text> = [
   "--warehouse dw show customers",
   "--warehouse dw show products",
   "--warehouse dw show sales",
+  "--warehouse dw show customer-history",
 ]
 
 // Runs a test's commands on a machine that starts with these files.
@@ -93,6 +94,16 @@ test "a late feed splits a version or moves its start, and only that counts as a
       "1,c1,2,superseded,Ann Lee,York,UK",
       "1,c1,3,complete,Ann Lee,Leeds,UK",
     ]
+    expect latefacts("show customer-history").stdout.lines() == [
+      "surrogate,customer,version,from,until,name,city,country",
+      "1,c1,1,,2027-01-20,Ann Lee,Leeds,UK",
+      "1,c1,2,2027-01-20,2027-03-01,Ann Lee,York,UK",
+      "1,c1,3,2027-03-01,,Ann Lee,Leeds,UK",
+    ]
+    expect latefacts("show product-history").stdout.lines() == [
+      "surrogate,product,version,from,until,name,brand,category",
+      "1,tea,1,,,Unknown,Unknown,Unknown",
+    ]
   })
 }
 
@@ -111,6 +122,31 @@ test "a row for a date that's loaded changes nothing, and is bad if it disagrees
       "customers: line 2: this customer has been in a dated feed, so it needs --as-of",
     )
     expect read_file_bytes("dw/warehouse.bin") == saved
+  })
+}
+
+// This was saved before versions had dates. Ann's version 1 is in Leeds, and her version 2 in York.
+const undated_versions: [u8] = embed "golden/with_checksum.bin"
+
+test "the last saved undated version comes before dated ones, and keeps its number" with scenarios {
+  with_tool(() => {
+    write_file("dw/warehouse.bin", undated_versions)
+    expect rows("customer-history")[0] == "1,ann,2,,,Ann,York,UK"
+
+    write_file("moved", customers_header + "ann,Ann,Hull,UK\nbo,Bo,Bath,UK\n")
+    expect customers_line(latefacts("load --as-of 0000-01-01 --customers moved"))
+      == "customers: 0 new, 1 filled, 1 changed, 1 placeholder left"
+    expect rows("customer-history") == [
+      "1,ann,2,,0000-01-01,Ann,York,UK",
+      "1,ann,3,0000-01-01,,Ann,Hull,UK",
+      "2,bo,1,,,Bo,Bath,UK",
+      "3,cy,1,,,Unknown,Unknown,Unknown",
+    ]
+    expect rows("customers")[..3] == [
+      "1,ann,1,superseded,Ann,Leeds,UK",
+      "1,ann,2,superseded,Ann,York,UK",
+      "1,ann,3,complete,Ann,Hull,UK",
+    ]
   })
 }
 

@@ -1,9 +1,11 @@
 // What the program prints: the warehouse's tables as CSV, and the summary of a load.
 import csv
+import time
 import ./dimension { Dimension }
+import ./timeline { Day }
 import ./warehouse { Kind, Warehouse }
 
-pub type Table = customers | products | sales
+pub type Table = customers | products | sales | customer_history | product_history
 
 // Passes the table to `add` a line at a time.
 pub fn write_table<E>(warehouse: Warehouse, table: Table, add: fn([u8]) fails E) {
@@ -11,6 +13,8 @@ pub fn write_table<E>(warehouse: Warehouse, table: Table, add: fn([u8]) fails E)
     :customers => write_members(warehouse.dimensions.customers, :customer, add)
     :products => write_members(warehouse.dimensions.products, :product, add)
     :sales => write_sales(warehouse, add)
+    :customer_history => write_history(warehouse.dimensions.customers, :customer, add)
+    :product_history => write_history(warehouse.dimensions.products, :product, add)
   }
 }
 
@@ -30,6 +34,29 @@ fn write_members<E>(dimension: Dimension, kind: Kind, add: fn([u8]) fails E) {
 fn status_of(member: dimension.Member, is_last: Bool) -> Str {
   if not is_last { return "superseded" }
   if member.history.is_complete() { "complete" } else { "placeholder" }
+}
+
+fn write_history<E>(dimension: Dimension, kind: Kind, add: fn([u8]) fails E) {
+  header: List<Text> = ["surrogate", kind.name, "version", "from", "until"]
+  add(csv_line(header + warehouse.attribute_columns(kind)))
+  for at, member in dimension.members {
+    first_number = member.history.versions_never_in_force().size + 1
+    versions = member.history.versions_in_force(dimension.defaults)
+    for index, version in versions {
+      cells: List<Text> = [
+        "{at + 1}",
+        "{member.key}",
+        "{first_number + index}",
+        date_cell(version.from),
+        date_cell(versions.get(index + 1)?.from),
+      ]
+      add(csv_line(cells + version.attributes))
+    }
+  }
+}
+
+fn date_cell(day: Day?) -> Text {
+  if day is some(number) { "{time.Date.from_day_number(number)}" } else { "" }
 }
 
 fn write_sales<E>(warehouse: Warehouse, add: fn([u8]) fails E) {
