@@ -60,8 +60,7 @@ pub data Version { from: Day?, attributes: Attributes }
 
 // Returns the versions that are in force on some date, in order.
 pub fn History.versions_in_force(self, defaults: Attributes) -> List<Version> {
-  first = @undated.last() else @dated.earliest() else defaults
-  var versions: List<Version> = [Version { from: none, attributes: first }]
+  var versions: List<Version> = [Version { from: none, attributes: @first_in_force(defaults) }]
   for run in @dated.runs {
     attributes = @dated.distinct[run.said]
     if attributes != versions[versions.size - 1].attributes {
@@ -70,6 +69,15 @@ pub fn History.versions_in_force(self, defaults: Attributes) -> List<Version> {
   }
 
   versions
+}
+
+fn History.first_in_force(self, defaults: Attributes) -> [Text] {
+  @undated.last() else @dated.earliest() else defaults
+}
+
+// Returns the attributes of the version that's in force on this day.
+pub fn History.attributes_on(self, day: Day, defaults: Attributes) -> [Text] {
+  @dated.latest_by(day) else @first_in_force(defaults)
 }
 
 // Returns the versions that are in force on no date. They're numbered before the others.

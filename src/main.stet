@@ -1,4 +1,4 @@
-// The latefacts command, which loads sales into a warehouse and prints its tables.
+// The latefacts command, which loads sales into a warehouse and prints its tables and totals.
 import cli
 import error
 import io
@@ -8,6 +8,7 @@ import ./loader { BadInput, Input }
 import ./reports { Table }
 import ./saved_file
 import ./storage { Unreadable }
+import ./totals
 import ./warehouse { Warehouse, keeps_all }
 
 // What a tool exits with, quietly, when its reader has gone, as after `| head`.
@@ -41,7 +42,8 @@ data Options {
 
 type Command =
   | load(partitions: List<cli.File>, Feeds)  // load CSV files of sales, customers and products
-  | show(table: Table)                       // print a table or a history as CSV
+  | show(table: Table)  // print a table or a history as CSV
+  | totals(Grouping)  // print sales totals, as things stood on each sale's date
 
 data Feeds {
   customers: cli.File?,  // a feed with the columns customer, name, city and country
@@ -49,8 +51,13 @@ data Feeds {
   as_of: time.Date?,     // the date on which the feeds describe their members
 } where as_of is none or customers is not none or products is not none, "--as-of needs a feed"
 
+data Grouping {
+  by: Text,  // a list from month, customer, city, country, product, brand and category
+}
+
 Options is cli.Cli { warehouse as "--warehouse DIR", command as "COMMAND" }
 Feeds is cli.Cli { as_of as "--as-of YYYY-MM-DD" }
+Grouping is cli.Cli { by as "--by FIELD,..." }
 
 fn input_files(partitions: [cli.File], feeds: Feeds) -> List<Input> {
   var files = partitions.map(file => Input.partition(file.path()))
@@ -90,6 +97,15 @@ fn run(options: Options) -> u8 {
     :show(table) => {
       current = storage.read(folder)
       io.with_stdout(add => reports.write_table(current, table, add))
+    }
+    :totals(grouping) => {
+      fields = totals.parse_fields(grouping.by) else {
+        problem: LogLine = "--by takes known fields, each once, with commas between them"
+        return cli.report(cli.invalid("latefacts", problem))
+      }
+
+      current = storage.read(folder)
+      io.with_stdout(add => reports.write_totals(current, fields, add))
     }
   }
 

@@ -1,8 +1,9 @@
-// What the program prints: the warehouse's tables as CSV, and the summary of a load.
+// What the program prints: the warehouse's tables and totals as CSV, and the summary of a load.
 import csv
 import time
 import ./dimension { Dimension }
 import ./timeline { Day }
+import ./totals { Field }
 import ./warehouse { Kind, Warehouse }
 
 pub type Table = customers | products | sales | customer_history | product_history
@@ -71,6 +72,28 @@ fn write_sales<E>(warehouse: Warehouse, add: fn([u8]) fails E) {
       "{fact.amount}",
     ]))
   }
+}
+
+// Passes the totals to `add` a line at a time.
+pub fn write_totals<E>(warehouse: Warehouse, fields: [Field], add: fn([u8]) fails E) {
+  sum_names: List<Text> = ["sales", "quantity", "amount", "waiting"]
+  add(csv_line(fields.map(field => Text(field.name)) + sum_names))
+  for row in totals.rows(warehouse, fields) {
+    sums = row.sums
+    cells: List<Text> = [
+      "{sums.sales}",
+      "{sums.quantity}",
+      amount_cell(sums.cents),
+      "{sums.waiting}",
+    ]
+    add(csv_line(row.combination + cells))
+  }
+}
+
+// A sum may be too large for an Amount, so it can't be printed as one.
+fn amount_cell(cents: i128) -> Text {
+  sign = if cents < 0 { "-" } else { "" }
+  "{sign}{cents.abs() / 100}.{Int(cents.abs() % 100).zero_pad(2)}"
 }
 
 fn csv_line(cells: [Text]) -> Text {

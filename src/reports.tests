@@ -1,6 +1,6 @@
 import time
 import ./natural_key { NaturalKey }
-import ./warehouse { Dimensions, Fact, SaleId }
+import ./warehouse { Amount, Dimensions, Fact, SaleId }
 
 fn printed(warehouse: Warehouse, table: Table) -> Text {
   var text = ""
@@ -50,4 +50,8 @@ test "a summary's large numbers are all written alike" {
   for n in 0..1000 { _ = now.look_up(NaturalKey("{n}")) }
   expect describe_changes(Dimension(["Unknown"]), now)
     == "1000 new, 0 filled, 0 changed, 1000 placeholders left"
+}
+
+test "a sum is printed as an amount of that size would be" (amount: Amount) {
+  expect amount_cell(amount.units) == "{amount}"
 }

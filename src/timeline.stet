@@ -33,7 +33,7 @@ pub spec fn Timeline.says(self, day: Int, attributes: Attributes) -> Bool {
 }
 
 // Returns none if no feed for this day has listed the member.
-pub fn Timeline.said_on(self, day: Day) -> read Attributes? {
+pub fn Timeline.said_on(self, day: Day) -> [Text]? {
   claim every attributes: Attributes { (result == attributes) == @says(day, attributes) }
 
   run = try @runs.get(@position_of(day))
@@ -41,7 +41,13 @@ pub fn Timeline.said_on(self, day: Day) -> read Attributes? {
 }
 
 // Returns what the earliest feed said.
-pub fn Timeline.earliest(self) -> read Attributes? { @distinct[(try @runs.first()).said] }
+pub fn Timeline.earliest(self) -> [Text]? { @distinct[(try @runs.first()).said] }
+
+// Returns what was said on this day, or else by the latest feed before it.
+pub fn Timeline.latest_by(self, day: Day) -> [Text]? {
+  if @said_on(day) is some(said) { return said }
+  @distinct[(try @runs.get(@position_of(day) - 1)).said]
+}
 
 // Returns the position of the run that has this day, or else of the first run after it.
 fn Timeline.position_of(self, day: Day) -> Int {

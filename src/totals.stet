@@ -1,0 +1,63 @@
+// Adds up sales, each under the attributes that its customer and product had on its date.
+import ./warehouse { Dimensions, Fact, Warehouse }
+
+pub type Field = month | customer | city | country | product | brand | category
+
+// Reads a list such as "city,month". Returns none if it's empty, or a field is unknown or repeated.
+pub fn parse_fields(list: Str) -> List<Field>? {
+  var fields = List<Field>()
+  for name in list.split(',') {
+    field = try Field.from_name(name)
+    if fields.has(field) { return none }
+    fields.push(field)
+  }
+
+  fields
+}
+
+// An i128 holds the sum of as many Ints as fit in memory.
+pub data Sums { sales: Int = 0, quantity: i128 = 0, cents: i128 = 0, waiting: Int = 0 }
+
+// A value for each field that was asked for, in the same order.
+pub type Combination = List<Text>
+
+pub data Row { combination: Combination, sums: Sums }
+
+// Returns a row for each combination that has sales. UTF-8 sorts in the order of its code points.
+pub fn rows(warehouse: Warehouse, fields: [Field]) -> List<Row> {
+  var groups = Map<Combination, Sums>()
+  for _, fact in warehouse.sales {
+    edit sums = groups.get_or_insert(combination_of(fact, warehouse.dimensions, fields), Sums {})
+    sums.sales += 1
+    sums.quantity += fact.quantity
+    sums.cents += fact.amount.units
+    if is_waiting(fact, warehouse.dimensions) { sums.waiting += 1 }
+  }
+
+  var sorted = List<Row>()
+  for combination, sums in take groups { sorted.push(Row { combination, sums }) }
+  sorted.sort_with((a, b) => a.combination < b.combination)
+  sorted
+}
+
+fn combination_of(fact: Fact, dimensions: Dimensions, fields: [Field]) -> Combination {
+  day = fact.date.day_number()
+  customer = dimensions.customers.members[fact.customer - 1]
+  product = dimensions.products.members[fact.product - 1]
+
+  // Attributes are in the order of `warehouse.attribute_columns`.
+  fields.map(field => match field {
+    :month => "{fact.date.year_month()}"
+    :customer => Text(customer.key)
+    :city => customer.history.attributes_on(day, dimensions.customers.defaults)[1]
+    :country => customer.history.attributes_on(day, dimensions.customers.defaults)[2]
+    :product => Text(product.key)
+    :brand => product.history.attributes_on(day, dimensions.products.defaults)[1]
+    :category => product.history.attributes_on(day, dimensions.products.defaults)[2]
+  })
+}
+
+fn is_waiting(fact: Fact, dimensions: Dimensions) -> Bool {
+  not dimensions.customers.members[fact.customer - 1].history.is_complete()
+    or not dimensions.products.members[fact.product - 1].history.is_complete()
+}
