@@ -45,6 +45,24 @@ test versions_after {
   "Leeds@5 Leeds"                  => "needs_date"
 }
 
+type City = leeds | york
+
+// Each item is a day's feed, if there is one, and when it's loaded.
+type Feeds = List<(City?, u8)> where it.size <= 12
+
+test "dated feeds give the same history in any order, and again" (feeds: Feeds) {
+  var rows = List<(Text, u8)>()
+  for day, feed in feeds {
+    if feed.0 is some(city) { rows.push(("{city.name}@{day} ", feed.1)) }
+  }
+
+  undated = each("", "leeds ", "york leeds ")
+  in_order = rows.map(row => row.0).join("")
+  shuffled = rows.sorted_by(row => row.1).map(row => row.0).join("")
+  expect versions_after("{undated}{shuffled}") == versions_after("{undated}{in_order}")
+  expect history_of("{undated}{shuffled}{in_order}") == history_of("{undated}{shuffled}")
+}
+
 fn can_follow(was: Str, now: Str) -> Bool { history_of(now).follows(history_of(was)) }
 
 test can_follow {

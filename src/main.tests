@@ -429,9 +429,20 @@ table Attributes | cells: Str {
 // A sale's date, quantity and amount.
 table Terms | date: Str    | measures: Str {
   usual     | "2027-01-04" | "1,2.00"
+  earlier   | "2026-12-31" | "2,1.10"
+  next_day  | "2027-01-05" | "5,0.99"
   later     | "9999-12-31" | "1,2.00"
   returned  | "2027-01-04" | "-3,2.00"
   refunded  | "2027-01-04" | "1,-0.05"
+}
+
+// Most of these dates are next to another, or are the date of a sale.
+table AsOf | date: Str {
+  third    | "2027-01-03"
+  fourth   | "2027-01-04"
+  fifth    | "2027-01-05"
+  sixth    | "2027-01-06"
+  march    | "2027-03-01"
 }
 
 data Sale { customer: Spelling, product: Spelling, terms: Terms }
@@ -440,11 +451,42 @@ data Sale { customer: Spelling, product: Spelling, terms: Terms }
 type Row = new(Sale) | repeat | reuse(Sale)
 type Partition = List<Row> where it.size <= 3
 type Feed = List<(Spelling, Attributes)> where it.size <= 3
-data Load { north: Partition, south: Partition, customers: Feed, products: Feed }
+
+data Load {
+  north: Partition,
+  south: Partition,
+  customers: Feed,
+  products: Feed,
+  as_of: AsOf? = none,
+}
+
 type Loads = List<Load> where it.size <= 4
 
-// Each member's attributes so far. A placeholder has none.
-type Histories = Map<Text, List<Attributes>>
+// Every row that a feed has had for a member, in the order of the loads. A placeholder has none.
+type Said = List<(AsOf?, Attributes)>
+type Histories = Map<Text, Said>
+
+// `from` is blank for the first version in force, and none for one that's in force on no date.
+data Version { from: Text?, attributes: Attributes }
+
+fn versions_of(said: Said) -> List<Version> {
+  var versions = List<Version>()
+  for (as_of, attributes) in said.sorted_by(row => date_of(row.0)) {
+    if versions.last()?.attributes == attributes { continue }
+    if as_of is none {
+      for edit version in versions { version.from = none }
+    }
+
+    versions.push(Version {
+      from: if versions.is_empty() { "" } else { date_of(as_of) },
+      attributes,
+    })
+  }
+
+  if versions.is_empty() { [Version { from: "", attributes: :defaults }] } else { versions }
+}
+
+fn date_of(as_of: AsOf?) -> Text { as_of?.date else "" }
 
 // A sale's id is its position.
 data Model { sales: List<Sale> = [], customers: Histories = Map(), products: Histories = Map() }
@@ -479,9 +521,11 @@ fn Model.write_load(edit self, load: Load) -> List<Text>? {
     write_file(name, text)
   }
 
-  write_feed(edit @customers, "customers", customers_header, load.customers)
-  write_feed(edit @products, "products", "product,name,brand,category\n", load.products)
-  if is_refused or disagrees(load.customers) or disagrees(load.products) {
+  write_feed(edit @customers, "customers", customers_header, load.customers, load.as_of)
+  write_feed(edit @products, "products", "product,name,brand,category\n", load.products, load.as_of)
+  if is_refused
+      or good_rows(load.customers, load.as_of, was.customers) != load.customers
+      or good_rows(load.products, load.as_of, was.products) != load.products {
     self = was
     return none
   }
@@ -493,35 +537,105 @@ fn Model.write_load(edit self, load: Load) -> List<Text>? {
   ]
 }
 
-fn write_feed(edit histories: Histories, name: Str, header: Str, feed: Feed) {
+fn write_feed(edit histories: Histories, name: Str, header: Str, feed: Feed, as_of: AsOf?) {
   var text = Text(header)
   for (member, attributes) in feed {
     text.add("{member.text},{attributes.cells}\n")
-    edit history = histories.get_or_insert(member.key, [])
-    if history.last() != attributes { history.push(attributes) }
+    histories.get_or_insert(member.key, []).push((as_of, attributes))
   }
 
   write_file(name, text)
 }
 
-fn disagrees(feed: Feed) -> Bool {
-  feed.any(a => feed.any(b => a.0.key == b.0.key and a.1 != b.1))
+// Leaves out each row that disagrees with an earlier one, or that clashes with a loaded one.
+fn good_rows(feed: Feed, as_of: AsOf?, loaded: Histories) -> Feed {
+  feed.filter(((member, attributes)) => {
+    said = loaded.get(member.key) else []
+    feed.first_where(row => row.0.key == member.key)?.1 == attributes
+      and if as_of is none {
+        said.all(row => row.0 is none)
+      } else {
+        said.all(row => row.0 != as_of or row.1 == attributes)
+      }
+  })
 }
+
+fn starts(said: Said) -> List<Text?> { versions_of(said).map(version => version.from) }
 
 fn changes(was: Histories, now: Histories) -> Text {
   filled = was.count((key, history) => history.is_empty() and not now[key].is_empty())
-  changed = was.count((key, history) => not history.is_empty() and now[key] != history)
+  changed =
+    was.count((key, history) => not history.is_empty() and starts(now[key]) != starts(history))
   waiting = now.count((_, history) => history.is_empty()).with_noun("placeholder", "placeholders")
   "{now.size - was.size} new, {filled} filled, {changed} changed, {waiting} left"
 }
 
 // A member's rows, without their surrogate.
-fn version_rows(key: Str, history: [Attributes]) -> List<Text> {
-  if history.is_empty() { return ["{key},1,placeholder,Unknown,Unknown,Unknown"] }
-  List.filled_by(history.size, at => {
-    status = if at == history.size - 1 { "complete" } else { "superseded" }
-    "{key},{at + 1},{status},{history[at].cells}"
+fn version_rows(key: Str, said: Said) -> List<Text> {
+  if said.is_empty() { return ["{key},1,placeholder,Unknown,Unknown,Unknown"] }
+  versions = versions_of(said)
+  List.filled_by(versions.size, at => {
+    status = if at == versions.size - 1 { "complete" } else { "superseded" }
+    "{key},{at + 1},{status},{versions[at].attributes.cells}"
   })
+}
+
+// `keys` has the key of each surrogate, in order.
+fn history_rows(histories: Histories, keys: Map<Text, Text>) -> List<Text> {
+  var lines = List<Text>()
+  for surrogate, key in keys {
+    versions = versions_of(histories[key])
+    for at, version in versions {
+      from = version.from else continue
+      until = versions.get(at + 1)?.from else ""
+      lines.push("{surrogate},{key},{at + 1},{from},{until},{version.attributes.cells}")
+    }
+  }
+
+  lines
+}
+
+// Returns the member's key, and the last two of the attributes that were in force on this date.
+fn described_on(histories: Histories, key: Str, date: Str) -> List<Text> {
+  version = versions_of(histories[key])
+      .last_where(each => each.from is some(from) and from[..] <= date)
+    else panic("the first version covers all earlier dates")
+  [Text(key)] + version.attributes.cells.split(',').map(cell => Text(cell)).last_items(2)
+}
+
+const all_fields: List<Text> = [
+  "month", "customer", "city", "country", "product", "brand", "category",
+]
+
+type Money = Decimal(2)
+
+fn Sale.quantity(self) -> Int { @terms.measures.cut(',').0.to_int() else panic("it's whole") }
+
+fn Sale.amount(self) -> Money {
+  Money.read(@terms.measures.cut(',').1 else "") else panic("it's an amount")
+}
+
+fn Model.cells_of(self, sale: Sale, fields: Str) -> List<Text> {
+  cells = [Text(sale.terms.date[..7])]
+    + described_on(@customers, sale.customer.key, sale.terms.date)
+    + described_on(@products, sale.product.key, sale.terms.date)
+  fields.split(',')
+    .map(field => cells[all_fields.find_where(name => name == field) else panic("it's a field")])
+}
+
+fn Model.totals(self, fields: Str) -> Text {
+  var text = "{fields},sales,quantity,amount,waiting\n"
+  for cells in Set.of(@sales.map(sale => @cells_of(sale, fields))).keys().sorted() {
+    sales = @sales.filter(sale => @cells_of(sale, fields) == cells)
+    quantity = sales.sum(sale => sale.quantity())
+    amount = sales.sum(sale => sale.amount())
+    waiting = sales.count(
+      sale => @customers[sale.customer.key].is_empty() or @products[sale.product.key].is_empty()
+    )
+    text.add("{cells.join(",")},{sales.size},{quantity},{amount},{waiting}\n")
+  }
+
+  text
 }
 
 // Compares a dimension with the model's. `keys` has the key of each surrogate that's been shown.
@@ -540,17 +654,14 @@ fn check_dimension(table: Str, histories: Histories, edit keys: Map<Text, Text>)
 }
 
 // Returns the load without the rows that would have it refused.
-fn Load.mended(self) -> Load {
+fn Load.mended(self, model: Model) -> Load {
   Load {
     north: @north.map(row => if row is :reuse(sale) { Row.new(sale) } else { row }),
     south: @south.map(row => if row is :reuse(sale) { Row.new(sale) } else { row }),
-    customers: first_rows(@customers),
-    products: first_rows(@products),
+    customers: good_rows(@customers, @as_of, model.customers),
+    products: good_rows(@products, @as_of, model.products),
+    as_of: @as_of,
   }
-}
-
-fn first_rows(feed: Feed) -> Feed {
-  feed.filter(a => feed.first_where(b => a.0.key == b.0.key)?.1 == a.1)
 }
 
 // A load that's refused is mended and run again.
@@ -561,19 +672,25 @@ fn check_against_model(loads: [Load]) {
     var products = Map<Text, Text>()
     var shown = List<Text>()
     for load in loads {
-      command = "load part0 part1 --customers customers --products products"
+      var command = "load part0 part1 --customers customers --products products"
+      if load.as_of is some(as_of) { command.add(" --as-of {as_of.date}") }
       var summary = model.write_load(load)
       if summary is none {
         saved = read_file_bytes("dw/warehouse.bin")
         expect latefacts(command).exit_code == 1
         expect read_file_bytes("dw/warehouse.bin") == saved
-        summary = model.write_load(load.mended())
+        summary = model.write_load(load.mended(model))
       }
 
       loaded = latefacts(command)
       expect loaded.exit_code == 0 and loaded.stdout.lines().map(line => Text(line)) == summary
       check_dimension("customers", model.customers, edit customers)
       check_dimension("products", model.products, edit products)
+      expect rows("customer-history") == history_rows(model.customers, customers)
+      expect rows("product-history") == history_rows(model.products, products)
+      for fields in ["category,brand,product,country,city,customer,month", "city,category"] {
+        expect latefacts("totals --by {fields}").stdout == model.totals(fields)
+      }
 
       // Earlier sales are as they were, and every sale joins to the members that it named.
       sales = rows("sales")
@@ -590,6 +707,23 @@ fn check_against_model(loads: [Load]) {
 
 test "any series of loads matches a simple model" (loads: Loads) with scenarios {
   check_against_model(loads)
+}
+
+// One dated feed ends a member's undated ones, so the test above seldom has many of those.
+test "any series of undated loads matches the model" (loads: Loads) with scenarios {
+  check_against_model(loads.map(load => Load { ..load, as_of: none }))
+}
+
+type Rows = List<(AsOf?, Attributes)> where it.size <= 7
+
+// Each load has one row, and they're all for one customer, who has a sale on each date.
+test "a member's history matches the model, however its feeds are dated" (said: Rows)
+    with scenarios {
+  nothing = Load { north: [], south: [], customers: [], products: [] }
+  sales = Terms.all.map(terms => Row.new(Sale { customer: :ann, product: :bo, terms }))
+  feeds =
+    said.map(((as_of, attributes)) => Load { ..nothing, customers: [(:ann, attributes)], as_of })
+  check_against_model([Load { ..nothing, north: copy sales[..3], south: copy sales[3..] }] + feeds)
 }
 
 // Generated loads seldom take one member through all of these steps.
