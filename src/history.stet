@@ -60,8 +60,26 @@ pub data Version { from: Day?, attributes: Attributes }
 
 // Returns the versions that are in force on some date, in order.
 pub fn History.versions_in_force(self, defaults: Attributes) -> List<Version> {
+  claim are_versions_of(result, self, defaults)
+  claim every run in @dated.runs {
+    any version in result { version.attributes == @dated.distinct[run.said] }
+  }
+
   var versions: List<Version> = [Version { from: none, attributes: @first_in_force(defaults) }]
-  for run in @dated.runs {
+  for done, run in @dated.runs {
+    invariant are_in_date_order(versions)
+    invariant every at in 1..versions.size {
+      versions[at].from is some(from) and done > 0 and from <= @dated.runs[done - 1].first
+    }
+
+    invariant every earlier in @dated.runs[..done] {
+      every day in earlier.first..earlier.last + 1 {
+        every at, version in versions {
+          if is_in_force(versions, at, day) { version.attributes == @dated.distinct[earlier.said] }
+        }
+      }
+    }
+
     attributes = @dated.distinct[run.said]
     if attributes != versions[versions.size - 1].attributes {
       versions.push(Version { from: run.first, attributes })
@@ -72,11 +90,21 @@ pub fn History.versions_in_force(self, defaults: Attributes) -> List<Version> {
 }
 
 fn History.first_in_force(self, defaults: Attributes) -> [Text] {
+  claim @starts_with(result, defaults)
+
   @undated.last() else @dated.earliest() else defaults
 }
 
 // Returns the attributes of the version that's in force on this day.
 pub fn History.attributes_on(self, day: Day, defaults: Attributes) -> [Text] {
+  claim every versions: List<Version> {
+    if are_versions_of(versions, self, defaults) {
+      every at, version in versions {
+        if is_in_force(versions, at, day) { version.attributes == result }
+      }
+    }
+  }
+
   @dated.latest_by(day) else @first_in_force(defaults)
 }
 
@@ -89,8 +117,14 @@ pub fn History.versions_never_in_force(self) -> [Attributes] {
 pub fn History.versions(self, defaults: Attributes) -> List<Attributes> {
   // A placeholder has one version row, which has the default attributes.
   claim @is_complete() or result == [defaults]
-  claim @undated.is_prefix_of(result)
   claim if @is_complete() and @dated.is_empty() { result == @undated }
+
+  // Filling a placeholder adds no row, and all that any feed has said has one.
+  claim if @undated.size + @dated.runs.size <= 1 { result.size == 1 }
+  claim @undated.is_prefix_of(result)
+  claim every day: Day, attributes: Attributes {
+    result.has(attributes) or not @dated.says(day, attributes)
+  }
 
   var rows = copy @versions_never_in_force()
   for version in take @versions_in_force(defaults) { rows.push(version.attributes) }
@@ -127,4 +161,105 @@ pub fn History.follows(self, was: History) -> Bool {
     and @undated.last() != was.undated.last()
     and @undated.size == was.undated.size + 1
     and @undated[..was.undated.size] == was.undated
+}
+
+// Whether the day is on or after this version's `from`, and before the next one's.
+pub spec fn is_in_force(versions: [Version], at: Int, day: Int) -> Bool {
+  has_started(versions, at, day) and not has_started(versions, at + 1, day)
+}
+
+spec fn has_started(versions: [Version], at: Int, day: Int) -> Bool {
+  0 <= at < versions.size and (versions[at].from is not some(from) or from <= day)
+}
+
+// The versions start in date order, each on the day of a feed that changed the attributes, and on
+// every feed's day the one in force has what that feed said.
+pub spec fn are_versions_of(versions: [Version], history: History, defaults: Attributes) -> Bool {
+  are_in_date_order(versions)
+    and history.starts_with(versions[0].attributes, defaults)
+    and every at in 1..versions.size {
+      versions[at].attributes != versions[at - 1].attributes
+        and versions[at].from is some(from)
+        and history.dated.says(from, versions[at].attributes)
+    }
+    and every day: Int, attributes: Attributes {
+      if history.dated.says(day, attributes) {
+        every at, version in versions {
+          if is_in_force(versions, at, day) { version.attributes == attributes }
+        }
+      }
+    }
+}
+
+spec fn are_in_date_order(versions: [Version]) -> Bool {
+  versions.size > 0 and versions[0].from is none and every b in 1..versions.size {
+    versions[b].from is some(later)
+      and every a in 1..b { versions[a].from is some(from) and from < later }
+  }
+}
+
+// The first version in force is the last undated one, or else the earliest dated one.
+spec fn History.starts_with(self, attributes: [Text], defaults: Attributes) -> Bool {
+  if @undated.last() is some(last) {
+    attributes == last
+  } else if @dated.is_empty() {
+    attributes == defaults
+  } else {
+    any day: Int {
+      @dated.says(day, attributes) and @dated.is_silent_before(day)
+    }
+  }
+}
+
+// On any date, exactly one version of a member is in force.
+pub proof fn one_version_is_in_force(history: History, defaults: Attributes, day: Day) {
+  claim any at: Int {
+    is_in_force(history.versions_in_force(defaults), at, day) and every other: Int {
+      other == at or not is_in_force(history.versions_in_force(defaults), other, day)
+    }
+  }
+}
+
+// A dated row only adds to the set of what's been said, and the versions depend on nothing but that
+// set and the undated versions. So the same dated feeds give the same history in any order.
+pub proof fn order_is_ignored(a: History, b: History, defaults: Attributes) {
+  require a.undated == b.undated,
+    forgets_nothing(a.dated, b.dated),
+    forgets_nothing(b.dated, a.dated)
+
+  claim a.versions_in_force(defaults) == b.versions_in_force(defaults)
+
+  of_a = a.versions_in_force(defaults)
+  of_b = b.versions_in_force(defaults)
+  prove are_versions_of(of_b, a, defaults)
+  versions_are_unique(of_a, of_b, a, defaults, of_a.size)
+  versions_are_unique(of_b, of_a, a, defaults, of_b.size)
+}
+
+proof fn versions_are_unique(
+  a: [Version],
+  b: [Version],
+  history: History,
+  defaults: Attributes,
+  count: Int,
+) {
+  require are_versions_of(a, history, defaults), are_versions_of(b, history, defaults)
+  require 1 <= count <= a.size
+  claim count <= b.size and every at in 0..count { a[at] == b[at] }
+  decreases count
+
+  if count > 1 {
+    versions_are_unique(a, b, history, defaults, count - 1)
+    at = count - 1
+    if a[at].from is some(from) {
+      prove is_in_force(a, at, from)
+      prove not is_in_force(b, at - 1, from)
+      prove has_started(b, at, from)
+    }
+
+    if at < b.size and b[at].from is some(from) {
+      prove not is_in_force(a, at - 1, from)
+      prove is_in_force(b, at, from)
+    }
+  }
 }

@@ -79,14 +79,14 @@ pub fn write_totals<E>(warehouse: Warehouse, fields: [Field], add: fn([u8]) fail
   sum_names: List<Text> = ["sales", "quantity", "amount", "waiting"]
   add(csv_line(fields.map(field => Text(field.name)) + sum_names))
   for row in totals.rows(warehouse, fields) {
-    sums = row.sums
+    sums = row.value
     cells: List<Text> = [
       "{sums.sales}",
       "{sums.quantity}",
       amount_cell(sums.cents),
       "{sums.waiting}",
     ]
-    add(csv_line(row.combination + cells))
+    add(csv_line(row.key + cells))
   }
 }
 

@@ -18,6 +18,7 @@ pub type Timeline {
 }
   claim every run in @runs { run.said < @distinct.size }
   claim every at in 1..@runs.size { @runs[at - 1].last < @runs[at].first }
+  claim every at in 1..@runs.size { not are_joinable(@runs[at - 1], @runs[at], @distinct) }
 
 pub Timeline is Bytes
 
@@ -26,7 +27,7 @@ pub fn Timeline.new() -> Timeline { Timeline {} }
 pub fn Timeline.is_empty(self) -> Bool { @runs.is_empty() }
 
 // Whether a feed for this day gave the member these attributes.
-pub spec fn Timeline.says(self, day: Int, attributes: Attributes) -> Bool {
+pub spec fn Timeline.says(self, day: Int, attributes: [Text]) -> Bool {
   any run in @runs {
     run.first <= day <= run.last and @distinct[run.said] == attributes
   }
@@ -41,12 +42,38 @@ pub fn Timeline.said_on(self, day: Day) -> [Text]? {
 }
 
 // Returns what the earliest feed said.
-pub fn Timeline.earliest(self) -> [Text]? { @distinct[(try @runs.first()).said] }
+pub fn Timeline.earliest(self) -> [Text]? {
+  claim (result is none) == @is_empty()
+  claim if result is some(attributes) {
+    any day: Int { @says(day, attributes) and @is_silent_before(day) }
+  }
+
+  run = try @runs.first()
+  prove @says(run.first, @distinct[run.said]) and @is_silent_before(run.first)
+  @distinct[run.said]
+}
+
+pub spec fn Timeline.is_silent_before(self, day: Int) -> Bool {
+  every earlier: Int, attributes: Attributes { earlier >= day or not @says(earlier, attributes) }
+}
 
 // Returns what was said on this day, or else by the latest feed before it.
 pub fn Timeline.latest_by(self, day: Day) -> [Text]? {
+  claim match result {
+    none => @is_silent_before(day + 1)
+    some(attributes) => any latest: Int { @says(latest, attributes) and @is_latest_by(latest, day) }
+  }
+
   if @said_on(day) is some(said) { return said }
-  @distinct[(try @runs.get(@position_of(day) - 1)).said]
+  run = try @runs.get(@position_of(day) - 1)
+  prove @says(run.last, @distinct[run.said]) and @is_latest_by(run.last, day)
+  @distinct[run.said]
+}
+
+pub spec fn Timeline.is_latest_by(self, latest: Int, day: Int) -> Bool {
+  latest <= day and every later: Int, attributes: Attributes {
+    not (latest < later <= day and @says(later, attributes))
+  }
 }
 
 // Returns the position of the run that has this day, or else of the first run after it.
@@ -69,17 +96,19 @@ pub fn Timeline.record(edit self, day: Day, attributes: Attributes) {
   if said == @distinct.size { @distinct.push(attributes) }
 
   @runs.insert(at, Run { first: day, last: day, said })
-  join_to_previous(edit @runs, at + 1)
-  join_to_previous(edit @runs, at)
+  join_to_previous(edit @runs, @distinct, at + 1)
+  join_to_previous(edit @runs, @distinct, at)
 }
 
-// Makes one run of two, if they touch and say the same.
-fn join_to_previous(edit runs: List<Run>, at: Int) {
-  if not 0 < at < runs.size { return }
-  if runs[at - 1].last + 1 == runs[at].first and runs[at - 1].said == runs[at].said {
+fn join_to_previous(edit runs: List<Run>, distinct: [Attributes], at: Int) {
+  if 0 < at < runs.size and are_joinable(runs[at - 1], runs[at], distinct) {
     runs[at - 1].last = runs[at].last
     _ = runs.remove(at)
   }
+}
+
+fn are_joinable(earlier: Run, later: Run, distinct: [Attributes]) -> Bool {
+  earlier.last + 1 == later.first and distinct[earlier.said] == distinct[later.said]
 }
 
 // It says what it said before, and this, and nothing else.
@@ -106,10 +135,17 @@ pub spec fn forgets_nothing(was: Timeline, now: Timeline) -> Bool {
 pub fn Timeline.includes(self, was: Timeline) -> Bool {
   claim result == forgets_nothing(was, self)
 
-  was.runs.all(earlier => {
-    run = @runs.get(@position_of(earlier.first)) else return false
-    run.first <= earlier.first
-      and earlier.last <= run.last
-      and @distinct[run.said] == was.distinct[earlier.said]
-  })
+  was.runs.all(run => @says_throughout(run.first, run.last, was.distinct[run.said]))
+}
+
+// Runs are as long as they can be, so these days would all be in one.
+fn Timeline.says_throughout(self, first: Day, last: Day, attributes: Attributes) -> Bool {
+  require first <= last
+  claim result == every day in first..last + 1 { @says(day, attributes) }
+
+  at = @position_of(first)
+  prove @says(first, attributes) == (@said_on(first) == attributes)
+  if @said_on(first) != attributes { return false }
+  prove not @says(@runs[at].last + 1, attributes)
+  last <= @runs[at].last
 }

@@ -1,5 +1,5 @@
 // Adds up sales, each under the attributes that its customer and product had on its date.
-import ./warehouse { Dimensions, Fact, Warehouse }
+import ./warehouse { Dimensions, Fact, SaleId, Warehouse }
 
 pub type Field = month | customer | city | country | product | brand | category
 
@@ -21,12 +21,41 @@ pub data Sums { sales: Int = 0, quantity: i128 = 0, cents: i128 = 0, waiting: In
 // A value for each field that was asked for, in the same order.
 pub type Combination = List<Text>
 
-pub data Row { combination: Combination, sums: Sums }
+pub type Row = MapEntry<Combination, Sums>
 
 // Returns a row for each combination that has sales. UTF-8 sorts in the order of its code points.
 pub fn rows(warehouse: Warehouse, fields: [Field]) -> List<Row> {
+  // Each sale counts once, so the rows add up to all the sales.
+  spec sales = warehouse.sales.entry_list()
+  claim add_up_to(result, sales)
+  claim every row in result {
+    row.value.sales > 0 and are_sums_for(row.value, row.key, sales, warehouse.dimensions, fields)
+  }
+
+  var sorted = sums_by_combination(warehouse, fields).entry_list()
+  sorted.sort_by(row => row.key[..])
+  sorted
+}
+
+fn sums_by_combination(warehouse: Warehouse, fields: [Field]) -> Map<Combination, Sums> {
+  spec sales = warehouse.sales.entry_list()
+  claim add_up_to(result.entry_list(), sales)
+  claim every key, sums in result {
+    sums.sales > 0 and are_sums_for(sums, key, sales, warehouse.dimensions, fields)
+  }
+
   var groups = Map<Combination, Sums>()
   for _, fact in warehouse.sales {
+    invariant every key: Combination {
+      are_sums_for(
+        groups.get(key) else Sums {},
+        key,
+        sales[..sales.size - _rest.size()],
+        warehouse.dimensions,
+        fields,
+      )
+    }
+
     edit sums = groups.get_or_insert(combination_of(fact, warehouse.dimensions, fields), Sums {})
     sums.sales += 1
     sums.quantity += fact.quantity
@@ -34,10 +63,30 @@ pub fn rows(warehouse: Warehouse, fields: [Field]) -> List<Row> {
     if is_waiting(fact, warehouse.dimensions) { sums.waiting += 1 }
   }
 
-  var sorted = List<Row>()
-  for combination, sums in take groups { sorted.push(Row { combination, sums }) }
-  sorted.sort_with((a, b) => a.combination < b.combination)
-  sorted
+  groups
+}
+
+type Sale = MapEntry<SaleId, Fact>
+
+spec fn add_up_to(rows: [Row], sales: [Sale]) -> Bool {
+  rows.sum(row => row.value.sales) == sales.size
+    and rows.sum(row => row.value.quantity) == sales.sum(sale => sale.value.quantity)
+    and rows.sum(row => row.value.cents) == sales.sum(sale => sale.value.amount.units)
+}
+
+// Whether these are the sums of just the sales that have this combination.
+spec fn are_sums_for(
+  sums: Sums,
+  key: Combination,
+  sales: [Sale],
+  dimensions: Dimensions,
+  fields: [Field],
+) -> Bool {
+  own = sales.filter(sale => combination_of(sale.value, dimensions, fields) == key)
+  sums.sales == own.size
+    and sums.quantity == own.sum(sale => sale.value.quantity)
+    and sums.cents == own.sum(sale => sale.value.amount.units)
+    and sums.waiting == own.count(sale => is_waiting(sale.value, dimensions))
 }
 
 fn combination_of(fact: Fact, dimensions: Dimensions, fields: [Field]) -> Combination {
