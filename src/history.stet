@@ -231,11 +231,12 @@ pub proof fn order_is_ignored(a: History, b: History, defaults: Attributes) {
 
   of_a = a.versions_in_force(defaults)
   of_b = b.versions_in_force(defaults)
-  prove are_versions_of(of_b, a, defaults)
   versions_are_unique(of_a, of_b, a, defaults, of_a.size)
   versions_are_unique(of_b, of_a, a, defaults, of_b.size)
 }
 
+// Two lists of a history's versions agree on their first `count`. Where one starts a version, the
+// other's previous one can't still be in force, since it differs from what that day's feed said.
 proof fn versions_are_unique(
   a: [Version],
   b: [Version],
@@ -254,12 +255,6 @@ proof fn versions_are_unique(
     if a[at].from is some(from) {
       prove is_in_force(a, at, from)
       prove not is_in_force(b, at - 1, from)
-      prove has_started(b, at, from)
-    }
-
-    if at < b.size and b[at].from is some(from) {
-      prove not is_in_force(a, at - 1, from)
-      prove is_in_force(b, at, from)
     }
   }
 }

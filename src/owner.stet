@@ -71,7 +71,10 @@ fn receive_all(edit members: Dimension, arrivals: [Arrival]) -> List<Surrogate> 
   claim takes_in(old members, members, arrivals)
 
   var surrogates = List<Surrogate>()
-  for arrival in arrivals {
+  for done, arrival in arrivals {
+    // Stating this makes the proof quicker and steadier.
+    invariant takes_in(old members, members, arrivals[..done])
+
     surrogates.push(members.receive(arrival.key, arrival.attributes, arrival.as_of))
   }
 

@@ -144,8 +144,6 @@ fn Timeline.says_throughout(self, first: Day, last: Day, attributes: Attributes)
   claim result == every day in first..last + 1 { @says(day, attributes) }
 
   at = @position_of(first)
-  prove @says(first, attributes) == (@said_on(first) == attributes)
   if @said_on(first) != attributes { return false }
-  prove not @says(@runs[at].last + 1, attributes)
   last <= @runs[at].last
 }
