@@ -3,7 +3,8 @@
 Loads sales into a small warehouse, from CSV partitions that are read in parallel. A sale often names
 a customer or a product that hasn't arrived yet. That key gets a *placeholder* member, with a
 surrogate key and "Unknown" attributes, so the sale loads at once. When the real member arrives, it
-fills the placeholder in place and keeps the surrogate.
+fills the placeholder in place and keeps the surrogate. Feeds can be dated, so that sales are totaled as
+things stood when they were made.
 
 ## Running it
 
@@ -41,19 +42,57 @@ race. A product feed has the columns product, name, brand and category. If a com
 with other attributes, it gets a new version row under the same surrogate, and the earlier row is
 shown as `superseded`.
 
-A load is saved whole or not at all. It's safe to run it again, unless a newer feed has been loaded
-since, whose attributes it would supersede. The exit code is 1 for a bad row or header, and 2 for a
-wrong command line, a damaged warehouse, or a file that can't be read as text or written. If only the
-summary can't be written, the message says that the load was saved.
+A file must be fully written before it's loaded. A last line needs no ending, so one that's cut off
+inside an amount can load 12.50 as 1.00, and a loaded sale can't be corrected.
 
+A load is saved whole or not at all. It's safe to run it again, unless it has an undated feed and a
+newer feed has been loaded since. It would then supersede an undated one, or be refused after a dated
+one. The exit code is 1 for a bad row or header, and 2 for a wrong command line, a damaged warehouse,
+or a file that can't be read as text or written. If only the summary can't be written, the message
+says that the load was saved.
+
+## Dates, history and totals
+`--as-of` says that a load's feeds describe their members on that date. Dated feeds can be loaded in
+any order. Here Ann moves to York:
+
+    $ printf 'customer,name,city,country\nC1,Ann Lee,York,UK\n' > moved.csv
+    $ ./latefacts --warehouse dw load --as-of 2027-01-05 --customers moved.csv
+    sales: 0 new, 0 already loaded
+    customers: 0 new, 0 filled, 1 changed, 0 placeholders left
+    products: 0 new, 0 filled, 0 changed, 1 placeholder left
+    $ ./latefacts --warehouse dw show customer-history
+    surrogate,customer,version,from,until,name,city,country
+    1,c1,1,,2027-01-05,Ann Lee,Leeds,UK
+    1,c1,2,2027-01-05,,Ann Lee,York,UK
+    $ ./latefacts --warehouse dw totals --by city,month
+    city,month,sales,quantity,amount,waiting
+    Leeds,2027-01,1,2,7.00,1
+    York,2027-01,1,1,3.50,1
+
+A version is in force on its `from`, and not on its `until`. The first also covers all earlier dates.
+`show product-history` is the same for products. A row is bad if it disagrees with a loaded one for
+that member and date, or if it has no date and a dated feed has listed its member.
+
+**Undated history gives a sale the member's last undated version,** whatever the sale's date, until a
+dated feed starts another. Earlier undated versions get no sales, and only `show customers` and
+`show products` list them.
+
+`--by` takes any of month, customer, city, country, product, brand and category. `waiting` counts a
+row's sales whose customer or product is still a placeholder, as tea is above.
+
+## Speed
 Each run holds the whole warehouse in memory, and each load rewrites it. Ten million sales load in
 about 6 s on four cores, in 1.7 GB, and adding one more to them takes 5 s. Only reading the files is
 parallel, so one core takes about 7 s. STET_CORES sets how many are used.
 
+After a year of daily lists for 50,000 customers, the next one loads in about 0.1 s, or in 1.2 s if
+every other day was missed. Totals of ten million sales by city and month take about 6 s.
+
 ## What's proved
 Of members:
 - Each natural key has one surrogate, and no two keys share one. No member is removed or renumbered,
-  loses a version, or becomes a placeholder again.
+  or becomes a placeholder again. It keeps its undated versions and all that dated feeds said of it,
+  and each of those has a version row.
 - Looking up an unknown key adds one placeholder with the default attributes, and looking up a known
   one changes nothing.
 - Filling a placeholder keeps its surrogate, adds no version, changes only its attributes and marks
@@ -62,20 +101,34 @@ Of members:
   keys' surrogates, and is still true when the load ends, in whatever order the requests came.
 - Spaces and tabs around a key don't matter, and nor does the letter case of an ASCII key.
 
+Of dates and totals:
+- A dated row adds what it says of its date and nothing else, and changes nothing if that was loaded
+  already. A member refuses just the rows that disagree about a date, and undated ones after dated.
+- A member's versions in force start with its last undated one, or else its earliest dated one. Each
+  later one starts on the date of a feed that changed its attributes, and on every feed's date the one
+  in force has what that feed said. So the order in which dated feeds were loaded doesn't matter.
+- On any date, exactly one version of each member is in force, and looking up the member's attributes
+  on that date gives that version's.
+- The rows of any totals add up to the count, quantity and amount of all the sales. Each row has
+  sales, and its sums are those of just the sales with its combination. Working out a sale's
+  combination, and whether it's waiting, is only tested.
+
 Of a load that succeeds:
 - It reads each of its files to the end. Each row of sales counts once, as new or as already loaded,
   and no other sale is added.
 - Each row's sale is in the warehouse, with the id, date, quantity and amount from its own cells, and
   with surrogates that lead to the customer and product that the row named.
-- Each member that a feed lists is complete.
+- Each member that a feed lists is complete, and what was read from a dated feed is remembered for
+  that date.
 
 The last two assume that the mailbox gives each worker the reply to its own request, which is only
 tested. These proofs start from the rows and cells that the CSV reader returns.
 
 Of what's saved:
 - A run saves at most once, after taking the lock, and only the warehouse that a successful load left.
-- What it saves has every sale and version that it read. Those sales are unchanged, and their
-  surrogates name the same keys. Reading changes nothing but a key that normalises differently today.
+- What it saves has every sale, undated version and dated row that it read. Those sales are unchanged,
+  and their surrogates name the same keys. Reading changes nothing but a key that normalises
+  differently today.
 - A warehouse that can't be read is never replaced. A new one is started only if its file is missing.
 - The bytes that are saved read back as the same warehouse, and they're refused if any one byte has
   changed.
@@ -83,10 +136,10 @@ Of what's saved:
 These proofs stop at the calls that lock, read and write the file.
 
 ## What's checked at run time
-- The dimensions that come back from the owner task are ones that a single load could have made, with
-  no member renumbered, no version lost and no placeholder filled by opening one. Each new sale's
-  surrogates exist. The proofs about loads and saves rely on both checks, and a load that failed one
-  would stop without saving.
+- The dimensions that come back from the owner task are checked against those that went in, for a member
+  that was renumbered, lost an undated version or a dated row, or was filled by opening a version. The
+  owner takes in no row that its member refuses. Each new sale's surrogates exist. The proofs about
+  loads and saves rely on these checks, and a load that failed one would stop without saving.
 - A saved warehouse has a checksum that matches, one surrogate for each key, and members for every
   sale, or it's reported as damaged. The checksum is a CRC-32, which is for accidents, not forgery.
   A warehouse from the first release has none until its next load, so damage to it may go unnoticed.
@@ -95,9 +148,12 @@ These proofs stop at the calls that lock, read and write the file.
 - That racing workers get answers which match some sequential order, and that each key has one
   surrogate at every moment of a race.
 - That a feed's attributes get from its columns to the owner, and that valid files are accepted.
-  Generated series of loads are compared with a simple model, in all three tables and in the summary.
+  Generated series of loads are compared with a simple model, in all five tables, the totals and the
+  summary. That covers the versions' numbers, the order of the totals and the count of changes.
 - That the saved warehouse keeps these rules through kills, power cuts, a failing disk and two loads
   at once, that the lock is held until the save, and that a warehouse which is cut short is refused.
-- That a member which was saved under older rules for keys is found under today's.
+- That a member which was saved under older rules for keys is found under today's, and that a
+  warehouse from before versions had dates is read with all its versions.
+- A year of daily feeds, by slow/year.sh, which takes minutes and isn't part of the gate.
 - Letter case outside ASCII, other kinds of spaces, the command line, reading CSV, ids, dates and
   numbers, and all that's printed.
