@@ -29,7 +29,7 @@ pub fn History.refusal(self, attributes: Attributes, as_of: Day?) -> Refusal? {
 
 // Takes in a feed's row.
 pub fn History.receive(edit self, attributes: Attributes, as_of: Day?) {
-  require @refusal(attributes, as_of) is none
+  proved require @refusal(attributes, as_of) is none
   claim is_after_arrival(self, old self, attributes, as_of)
 
   if as_of is some(day) {

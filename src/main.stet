@@ -41,9 +41,12 @@ data Options {
 }
 
 type Command =
-  | load(partitions: List<cli.File>, Feeds)  // load CSV files of sales, customers and products
-  | show(table: Table)  // print a table or a history as CSV
-  | totals(Grouping)  // print sales totals, as things stood on each sale's date
+  // load CSV files of sales, customers and products
+  | load(partitions: List<cli.File>, Feeds)
+  // print customers, products, sales, customer-history or product-history as CSV
+  | show(table: Table)
+  // print totals of sales as CSV, as things stood on each sale's date
+  | totals(Grouping)
 
 data Feeds {
   customers: cli.File?,  // a feed with the columns customer, name, city and country

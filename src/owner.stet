@@ -75,6 +75,7 @@ fn receive_all(edit members: Dimension, arrivals: [Arrival]) -> List<Surrogate> 
     // Stating this makes the proof quicker and steadier.
     invariant takes_in(old members, members, arrivals[..done])
 
+    // allow(slow-guard): checking that the row isn't refused is a binary search of one member's runs.
     surrogates.push(members.receive(arrival.key, arrival.attributes, arrival.as_of))
   }
 

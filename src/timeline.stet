@@ -87,7 +87,7 @@ fn Timeline.position_of(self, day: Day) -> Int {
 
 // Remembers what a feed said. If that's known already, nothing changes.
 pub fn Timeline.record(edit self, day: Day, attributes: Attributes) {
-  require @said_on(day) is none or @said_on(day) == attributes
+  proved require @said_on(day) is none or @said_on(day) == attributes
   claim is_after_record(self, old self, day, attributes)
 
   if @said_on(day) is not none { return }

@@ -32,7 +32,17 @@ pub fn rows(warehouse: Warehouse, fields: [Field]) -> List<Row> {
     row.value.sales > 0 and are_sums_for(row.value, row.key, sales, warehouse.dimensions, fields)
   }
 
-  var sorted = sums_by_combination(warehouse, fields).entry_list()
+  groups = sums_by_combination(warehouse, fields)
+  spec entries = groups.entry_list()
+
+  // The entries are moved and not copied, since there may be nearly as many as there are sales.
+  var sorted = List<Row>()
+  for key, value in take groups {
+    invariant sorted == entries[..sorted.size]
+
+    sorted.push(Row { key, value })
+  }
+
   sorted.sort_by(row => row.key[..])
   sorted
 }
