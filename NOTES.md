@@ -1,9 +1,11 @@
 # Notes
 
 ## Open questions about the spec
-- **How should a wrong dated feed be put right?** A row that disagrees with a loaded one is bad, so
-  nothing can. A feed for the next day ends the mistake, but that one day's sales stay under it. A
-  mistyped year such as 2072 is accepted too, and that row then stays the member's last version.
+- **Is it right to ignore a stub for a member that's already complete?** The ticket on stubs says that
+  a member that a stub lists is a placeholder after the load, but rule 7 says that no member becomes
+  one again. Rule 7 is kept: the stub is accepted and changes nothing, as a sale naming the member
+  would. Refusing it would break rule 9, since a stub's feed may be loaded late, or again. So a feed
+  can no longer blank all three of a member's attributes.
 
 ## Rules that must always hold
 1. Each natural key has exactly one surrogate, even when two partitions meet it at the same moment,
@@ -21,6 +23,8 @@
    nothing.
 10. On any date, exactly one version of each member is in force.
 11. Each sale counts once in any totals, so the rows add up to the whole of `show sales`.
+12. A stub never adds a version, or makes a member complete.
+13. The real row keeps the surrogate that the stub gave.
 
 ## Other rules
 - Surrogates count from 1 in each dimension, with no gaps. Which new key gets which number depends on
@@ -37,15 +41,21 @@
   a loaded one is skipped, and a different sale with a loaded id is a bad row.
 - A feed says what its members are now, or with `--as-of`, what they were on that date. It may repeat a
   member, but two rows that disagree about one are bad. It says nothing of members that it leaves out.
+- A stub is a feed's row whose three attribute cells are empty, or hold only the spaces that keys
+  ignore. Like a sale, it only names its member, which gets a placeholder if its key is new.
+- A feed may repeat a stub, however it's spaced, but a stub and a real row for one member disagree.
+- A stub's date isn't remembered, and a stub clashes with no other load's row, earlier or later. So
+  even an undated stub is accepted for a member that has dated rows.
+- Blank versions that were saved before there were stubs stay, and count as real rows.
 - A member's versions are what its feeds said, in date order. Neighbours with the same attributes are
   one version, which starts on the earliest of their dates. Only the last is `complete`.
 - A version is in force until the next one starts, and the first also covers all earlier dates.
 - Undated versions come before all dated feeds. The last of them is the first version in force, and
   keeps its number. The others are in force on no date, so history and totals leave them out.
-- A dated row is bad if it disagrees with a loaded row for that member and date. An undated row is bad
-  if a dated feed has listed its member, even if it agrees.
+- A real dated row is bad if it disagrees with a loaded one for that member and date, so a wrong one
+  can't be corrected. A real undated row is bad if its member has a real dated one, even if it agrees.
 - `--as-of` needs a feed, though that may have no rows. It has no effect on the load's sales.
-- Attributes are stored exactly as written, even if they're blank or "Unknown".
+- A real row's attributes are stored exactly as written, even if they're "Unknown" or some are blank.
 - Files are UTF-8, with a header. Columns are found by name in any case, and extra ones are ignored.
   Only a needed column has to have a name of its own. Each row has as many cells as the header. A
   last line needs no ending.
