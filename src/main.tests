@@ -150,6 +150,44 @@ test "the last saved undated version comes before dated ones, and keeps its numb
   })
 }
 
+// The release that added dates saved this, after the loads below. If the format has to change, keep
+// this file to test that it's still read, and add a new sample.
+const with_dates: [u8] = embed "golden/with_dates.bin"
+
+test "what's saved matches the kept sample, byte for byte" with scenarios {
+  with_tool(() => {
+    expect latefacts("load north").exit_code == 0
+    for city in ["Hull", "Leeds"] {
+      write_file("ann", customers_header + "c1,Ann Lee,{city},UK\n")
+      expect latefacts("load --customers ann").exit_code == 0
+    }
+
+    // These are out of order, join two days into a run, and return to an earlier city.
+    expect load_ann("York", "2027-01-06").exit_code == 0
+    expect load_ann("York", "2027-01-05").exit_code == 0
+    expect load_ann("Bath", "2027-02-01").exit_code == 0
+    expect load_ann("York", "2027-03-01").exit_code == 0
+    write_file("products", "product,name,brand,category\nTea,Thé vert,Acme,Drinks\n")
+    expect latefacts("load --as-of 2027-01-04 --products products").exit_code == 0
+    expect read_file_bytes("dw/warehouse.bin") == with_dates
+  })
+}
+
+test "the kept sample is read with its dated history" with scenarios {
+  with_tool(() => {
+    write_file("dw/warehouse.bin", with_dates)
+    expect rows("customer-history") == [
+      "1,c1,2,,2027-01-05,Ann Lee,Leeds,UK",
+      "1,c1,3,2027-01-05,2027-02-01,Ann Lee,York,UK",
+      "1,c1,4,2027-02-01,2027-03-01,Ann Lee,Bath,UK",
+      "1,c1,5,2027-03-01,,Ann Lee,York,UK",
+      "2,c2,1,,,Unknown,Unknown,Unknown",
+    ]
+    expect rows("products") == ["1,tea,1,complete,Thé vert,Acme,Drinks"]
+    expect rows("sales") == ["n1,2027-01-04,1,1,2,7.00", "n2,2027-01-04,2,1,1,3.50"]
+  })
+}
+
 test "--as-of needs a real date and a feed" with scenarios {
   with_tool(() => {
     for date in ["2027-02-29", "2027-1-10", "20270110", "2027-01-10T00:00:00Z", "+027-01-10", ""] {
