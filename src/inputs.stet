@@ -6,7 +6,7 @@ import ./dimension { Dimension }
 import ./history { Refusal }
 import ./natural_key { NaturalKey }
 import ./owner { Arrival }
-import ./timeline { Day }
+import ./timeline { Attributes, Day }
 import ./warehouse { Amount, Kind, SaleId }
 
 pub data BadRow { line: Int, problem: Text }
@@ -71,12 +71,13 @@ fn Rows.sale(self) -> Sale {
 }
 
 // Returns each member that a feed lists, once. A feed says what its members are at one time, so if
-// two rows disagree about one, there's no telling which is right. Nor may a row clash with
+// two rows disagree about one, there's no telling which is right. Nor may a real row clash with
 // `loaded`.
 pub fn read_feed(text: Str, kind: Kind, as_of: Day?, loaded: Dimension) -> List<Arrival> {
   claim if succeeds {
     every arrival in result {
-      arrival.as_of == as_of and loaded.refusal(arrival.key, arrival.attributes, as_of) is none
+      arrival.as_of == as_of
+        and if arrival.attributes is some(real) { loaded.refusal(arrival.key, real, as_of) is none }
     }
   }
 
@@ -100,13 +101,13 @@ pub fn read_feed(text: Str, kind: Kind, as_of: Day?, loaded: Dimension) -> List<
     invariant every Rows.key(_, _) returned key { first_rows.has(key) }
 
     key = rows.key(kind)
-    attributes = columns.map(column => Text(rows.cell(column)))
+    attributes = rows.attributes(columns)
     if first_rows.get(key) is some(first) {
       if arrivals[first.arrival].attributes == attributes { continue }
       fail rows.bad("this {kind.name} has other attributes on line {first.line}")
     }
 
-    if loaded.refusal(key, attributes, as_of) is some(refusal) {
+    if attributes is some(real) and loaded.refusal(key, real, as_of) is some(refusal) {
       fail rows.bad("this {kind.name} {problem_of(refusal)}")
     }
 
@@ -174,6 +175,12 @@ fn Rows.key(self, kind: Kind) -> NaturalKey {
   claim if succeeds { natural_key.normalise(@cell(kind.name)) == result }
 
   natural_key.normalise(@cell(kind.name)) else fail @bad("the {kind.name} is blank")
+}
+
+// Returns none if the row is a stub.
+fn Rows.attributes(self, columns: [Text]) -> Attributes? {
+  cells = columns.map(column => Text(@cell(column)))
+  if cells.all(cell => natural_key.is_blank(cell)) { none } else { cells }
 }
 
 fn Rows.bad(self, take problem: Text) -> BadRow { BadRow { line: @reader.line, problem } }

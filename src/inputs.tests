@@ -67,6 +67,30 @@ test "a feed may repeat a member, but not disagree with itself" {
   }
 }
 
+const feed_header = "customer,name,city,country,note\n"
+
+// Returns what's read from a feed with these rows, or what's wrong with it.
+fn read_members(rows: Str) -> Text {
+  arrivals = first_feed(feed_header + rows, :customer) catch e {
+    return "line {e.line}: {e.problem}"
+  }
+
+  arrivals.map(arrival => "{arrival.key} {arrival.attributes?.join("|") else "stub"}").join(", ")
+}
+
+test read_members {
+  "C7,,,,"                          => "c7 stub"
+  "C7,,,,coming soon"               => "c7 stub"
+  "C7, \t,\"\r\n\",\u{a0}\u{3000}," => "c7 stub"
+  "C7,Ann, ,,"                      => "c7 Ann| |"
+  "C7,,Unknown,,"                   => "c7 |Unknown|"
+  "C7,,,\u{200b},"                  => "c7 ||\u{200b}"  // Keys don't ignore a zero-width space.
+  "C7,,,,\nC8,Bo,,,\n c7 , ,\t,,x"  => "c7 stub, c8 Bo||"
+  "C7,,,,\nC7,Ann,,,"               => "line 3: this customer has other attributes on line 2"
+  "C7,Ann,,,\nC7,,,,"               => "line 3: this customer has other attributes on line 2"
+  " ,,,,"                           => "line 2: the customer is blank"
+}
+
 test "a header that's malformed or names a needed column twice is refused" {
   expect batches("\"sale,date\n", 1) fails BadRow { line: 1, problem: "a quote isn't closed" }
   expect first_sale("SALE,{header}") == "line 1: the header has more than one column named sale"

@@ -47,7 +47,8 @@ pub fn load(edit warehouse: Warehouse, files: [Input], batch_size: BatchSize = 4
     }
   }
 
-  // No member in a feed is left as a placeholder, and each dated row is remembered.
+  // Each member in a feed has a surrogate. None with a real row is left as a placeholder, and each
+  // such row that's dated is remembered.
   claim if succeeds {
     is_any_reply_misdelivered() or have_all_arrived(warehouse.dimensions)
   }

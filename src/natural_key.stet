@@ -26,6 +26,9 @@ pub fn normalise(text: Str) -> NaturalKey? {
   if folded.is_empty() { none } else { NaturalKey(folded) }
 }
 
+// Returns whether the text is empty, or has only the spaces that keys ignore.
+pub fn is_blank(text: Str) -> Bool { unicode.trim(text).is_empty() }
+
 // Turkish pairs ı with I and i with İ, and other languages pair i with I, so all four are one
 // letter in a key. Unicode's folding leaves ı as it is, and turns İ into an i and a combining dot.
 fn with_plain_i(folded: Str) -> Text {

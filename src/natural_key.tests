@@ -27,6 +27,7 @@ test "every letter has the same key in both cases, and every space is dropped" {
     expect normalise(unicode.upper("a{letter}b")) == key
     expect normalise("a{unicode.title_char(letter)}b") == key
     expect (key_text("{letter}a{letter}") == "a") == letter.is_space()
+    expect is_blank("{letter}") == letter.is_space()
   }
 }
 
@@ -58,6 +59,10 @@ test "the shortcut for ASCII agrees with Unicode's rules" (text: Text) {
   var expected = unicode.fold_full(unicode.upper(unicode.trim(text)))
   while expected.contains("i\u{307}") { expected = expected.replace("i\u{307}", "i") }
   expect (key_text(text) else "") == expected
+}
+
+test "a text is blank just when it has no key" (text: Text) {
+  expect is_blank(text) == (normalise(text) is none)
 }
 
 test "a key is its own key" (text: Text) {

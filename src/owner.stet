@@ -1,14 +1,15 @@
 // The one task that changes the dimensions during a load. It handles a request at a time, so two
 // workers that meet a new key at the same moment can't both make a placeholder for it.
 import server/mailbox
-import ./dimension { Dimension, Surrogate, is_after_one_load }
+import ./dimension { Dimension, Member, Surrogate, is_after_one_load }
 import ./history { History, is_after_arrival }
 import ./natural_key { NaturalKey }
 import ./timeline { Attributes, Day }
 import ./warehouse { Dimensions, Kind }
 
-// A real member, from a dimension's feed. `as_of` is the feed's date, if it has one.
-pub data Arrival { key: NaturalKey, attributes: Attributes, as_of: Day? = none }
+// A member that a dimension's feed lists. A stub has no attributes, and only names its member, as a
+// sale does. `as_of` is the feed's date, if it has one.
+pub data Arrival { key: NaturalKey, attributes: Attributes?, as_of: Day? = none }
 
 // Requests come in batches, since a call to another core costs far more than a lookup.
 pub type Request = look_up(Kind, List<NaturalKey>) | deliver(Kind, List<Arrival>)
@@ -75,8 +76,11 @@ fn receive_all(edit members: Dimension, arrivals: [Arrival]) -> List<Surrogate> 
     // Stating this makes the proof quicker and steadier.
     invariant takes_in(old members, members, arrivals[..done])
 
-    // allow(slow-guard): checking that the row isn't refused is a binary search of one member's runs.
-    surrogates.push(members.receive(arrival.key, arrival.attributes, arrival.as_of))
+    surrogates.push(match arrival.attributes {
+      none => members.look_up(arrival.key)
+      // allow(slow-guard): checking that it isn't refused is a binary search of one member's runs.
+      some(real) => members.receive(arrival.key, real, arrival.as_of)
+    })
   }
 
   surrogates
@@ -87,7 +91,7 @@ pub fn look_up(kind: Kind, take keys: List<NaturalKey>) -> List<Surrogate> {
   mailbox.call(Owner, :look_up(kind, keys))
 }
 
-// Hands over real members, and returns their surrogates. None may be one that its dimension
+// Hands over a feed's members, and returns their surrogates. None may be one that its dimension
 // refuses.
 pub fn deliver(kind: Kind, take arrivals: List<Arrival>) -> List<Surrogate> {
   mailbox.call(Owner, :deliver(kind, arrivals))
@@ -114,10 +118,11 @@ spec fn have_arrived(dimension: Dimension, arrivals: [Arrival], surrogates: [Sur
   }
 }
 
-// The member is complete, and if its feed was dated, it has those attributes on that date.
+// A real row's member is complete, and if its feed was dated, has those attributes on that date.
 pub spec fn is_taken_in(arrival: Arrival, history: History) -> Bool {
-  history.is_complete()
-    and if arrival.as_of is some(day) { history.dated.says(day, arrival.attributes) }
+  if arrival.attributes is some(real) {
+    history.is_complete() and if arrival.as_of is some(day) { history.dated.says(day, real) }
+  }
 }
 
 spec fn only_adds_placeholders(was: Dimension, now: Dimension, keys: [NaturalKey]) -> Bool {
@@ -126,17 +131,26 @@ spec fn only_adds_placeholders(was: Dimension, now: Dimension, keys: [NaturalKey
   }
 }
 
-// Only the delivered members change. If none is there twice, each has the attributes that it came
-// with, and any placeholder of theirs was filled in place.
+// Only the delivered members change or are added. If none is there twice, each has the attributes
+// that it came with, and any placeholder of theirs was filled in place. A stub's is as it was.
 spec fn takes_in(was: Dimension, now: Dimension, arrivals: [Arrival]) -> Bool {
   now.members.size >= was.members.size
     and every at, member in now.members {
       was.members.get(at) == member
-        or (member.history.is_complete() and arrivals.any(arrival => arrival.key == member.key))
+        or arrivals.any(arrival => arrival.key == member.key and accounts_for(arrival, was, member))
     }
     and if has_each_key_once(arrivals) {
       is_after_one_load(now, was) and every arrival in arrivals { has_arrival(was, now, arrival) }
     }
+}
+
+// A real row leaves its member complete, and a stub can only add a placeholder for a new key.
+spec fn accounts_for(arrival: Arrival, was: Dimension, member: Member) -> Bool {
+  if arrival.attributes is none {
+    not was.surrogates.has(member.key) and member.history == History {}
+  } else {
+    member.history.is_complete()
+  }
 }
 
 pub spec fn has_each_key_once(arrivals: [Arrival]) -> Bool {
@@ -146,11 +160,13 @@ pub spec fn has_each_key_once(arrivals: [Arrival]) -> Bool {
 }
 
 spec fn has_arrival(was: Dimension, now: Dimension, arrival: Arrival) -> Bool {
-  now.surrogates.has(arrival.key)
-    and is_after_arrival(
+  now.surrogates.has(arrival.key) and match arrival.attributes {
+    none => now.history_of(arrival.key) == was.history_of(arrival.key)
+    some(real) => is_after_arrival(
       now.history_of(arrival.key),
       was.history_of(arrival.key),
-      arrival.attributes,
+      real,
       arrival.as_of,
     )
+  }
 }
