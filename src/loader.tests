@@ -11,6 +11,7 @@ fn disk_with_inputs() -> FakeDisk {
   disk.files["south"] = copy south.bytes
   disk.files["moved"] = concat([header, "n1,2027-01-04,bo,tea,1,3\n"])
   disk.files["customers"] = concat(["customer,name,city,country\nANN,Ann Lee,Leeds,UK\n"])
+  disk.files["stubs"] = concat(["customer,name,city,country\ncy,,,\nANN,Ann Lee,Leeds,UK\nBo,,,\n"])
   disk.files["products"] =
     concat(["product,name,brand,category\nJam,Jam,,\nfig,Fig,,\ntea,Tea,,\n"])
   disk
@@ -43,6 +44,20 @@ test "however partitions and a feed race, each sale joins to its one member" {
   expect warehouse.dimensions.customers.members.map(member => names(member)).sorted()
     == ["Ann Lee", "Unknown"]
   expect warehouse.dimensions.products.members.size == 2
+}
+
+test "however stubs and sales race, each key gets one placeholder" {
+  feed = Input.feed(:customer, "stubs", each(none, 5))
+  files: List<Input> = [:partition("north"), :partition("south"), feed]
+  batch_size = each(1, 2, 3)
+  var warehouse = Warehouse()
+  expect simulate(only: [], () => load(edit warehouse, files, batch_size)) == 0
+  expect joined(warehouse)
+    == ["n1 ann Ann Lee tea", "n2 bo Unknown jam", "s1 bo Unknown jam", "s2 ann Ann Lee tea"]
+  expect warehouse.dimensions.customers.members
+      .map(member => "{member.key} {member.history.is_complete()}")
+      .sorted()
+    == ["ann true", "bo false", "cy false"]
 }
 
 test "a repeated sale is skipped, and a different one with its id is refused" {

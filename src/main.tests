@@ -560,13 +560,18 @@ table Spelling | text: Str | key: Str {
   street_loud  | "STRASSE" | "strasse"
 }
 
-// A member's three attributes. One set is the defaults, and the rest differ from it in one column.
+// A row's three attributes. One set is the defaults, the next three differ from it in one column,
+// and the last two are stubs.
 table Attributes | cells: Str {
   defaults       | "Unknown,Unknown,Unknown"
   first          | `"Lee, Ann",Unknown,Unknown`
   second         | "Unknown,unknown ,Unknown"
   third          | "Unknown,Unknown,"
+  empty          | ",,"
+  spaces         | " ,\t,\u{a0}"
 }
+
+fn Attributes.is_stub(self) -> Bool { self is :empty | :spaces }
 
 // A sale's date, quantity and amount.
 table Terms | date: Str    | measures: Str {
@@ -604,7 +609,7 @@ data Load {
 
 type Loads = List<Load> where it.size <= 4
 
-// Every row that a feed has had for a member, in the order of the loads. A placeholder has none.
+// Every real row that a member has had, in the order of the loads. A placeholder has none.
 type Said = List<(AsOf?, Attributes)>
 type Histories = Map<Text, Said>
 
@@ -683,7 +688,8 @@ fn write_feed(edit histories: Histories, name: Str, header: Str, feed: Feed, as_
   var text = Text(header)
   for (member, attributes) in feed {
     text.add("{member.text},{attributes.cells}\n")
-    histories.get_or_insert(member.key, []).push((as_of, attributes))
+    edit said = histories.get_or_insert(member.key, [])
+    if not attributes.is_stub() { said.push((as_of, attributes)) }
   }
 
   write_file(name, text)
@@ -693,7 +699,10 @@ fn write_feed(edit histories: Histories, name: Str, header: Str, feed: Feed, as_
 fn good_rows(feed: Feed, as_of: AsOf?, loaded: Histories) -> Feed {
   feed.filter(((member, attributes)) => {
     said = loaded.get(member.key) else []
-    feed.first_where(row => row.0.key == member.key)?.1 == attributes
+    earliest =
+      feed.first_where(row => row.0.key == member.key)?.1 else panic("this row has the key")
+    if attributes.is_stub() { return earliest.is_stub() }
+    earliest == attributes
       and if as_of is none {
         said.all(row => row.0 is none)
       } else {

@@ -4,7 +4,9 @@ import tasks
 // With so few names, callers often meet the same one.
 type Name = ann | bo | cy
 type City = leeds | york
-type Step = look_up(Kind, Name, Name) | deliver(Kind, Name, City)
+
+// A delivery with no city is a stub.
+type Step = look_up(Kind, Name, Name) | deliver(Kind, Name, City?)
 type Steps = List<Step> where it.size <= 4
 
 const pace = Timing { gaps: [0s, 0s, 1ms, 5ms] }
@@ -14,7 +16,8 @@ fn key_of(name: Name) -> NaturalKey { NaturalKey(Text(name.name)) }
 fn send(step: Step) -> List<Surrogate> {
   match step {
     :look_up(kind, a, b) => look_up(kind, [key_of(a), key_of(b)])
-    :deliver(kind, name, city) =>
+    :deliver(kind, name, none) => deliver(kind, [Arrival { key: key_of(name), attributes: none }])
+    :deliver(kind, name, some(city)) =>
       deliver(kind, [Arrival { key: key_of(name), attributes: [Text(city.name)] }])
   } catch e {
     panic("the owner answers every call: {e}")
@@ -73,4 +76,17 @@ test "in any order, two lookups and a delivery of one key leave one complete mem
 
   members = dimensions.customers.members.sorted_by(member => Text(member.key))
   expect members.map(member => member.history.undated) == [[["york"]], []]
+}
+
+test "in any order, a stub and a real row of one key leave one version, and a lone stub none" {
+  (calls, dimensions) = simulate(only: [], () => race([
+    [:deliver(:customer, :ann, none), :deliver(:customer, :bo, none)],
+    [:look_up(:customer, :bo, :ann)],
+    [:deliver(:customer, :ann, :york)],
+  ]))
+  expect calls.all(call => call.result is not none)
+  expect concurrency_check.find_violation(List<(Kind, Name)>(), calls, fits) is none
+
+  members = dimensions.customers.members.sorted_by(member => Text(member.key))
+  expect members.map(member => member.history) == [History { undated: [["york"]] }, History {}]
 }
