@@ -81,9 +81,27 @@ pub fn read_feed(text: Str, kind: Kind, as_of: Day?, loaded: Dimension) -> List<
     }
   }
 
+  // No row that's all blank is passed on as a real one.
+  claim if succeeds {
+    every arrival in result {
+      if arrival.attributes is some(real) { real.any(cell => not natural_key.is_blank(cell)) }
+    }
+  }
+
   claim if succeeds { owner.has_each_key_once(result) }
   claim if succeeds {
     every Rows.key(_, _) returned key { result.any(arrival => arrival.key == key) }
+  }
+
+  // Each row's member is passed on with that row's attributes, so a real row isn't lost to a stub.
+  claim if succeeds { Rows.attributes.calls.size == Rows.key.calls.size }
+  claim if succeeds {
+    every Rows.attributes(row, _) returned attributes {
+      result.any(arrival => {
+        natural_key.normalise(row.cell(kind.name)) == arrival.key
+          and arrival.attributes == attributes
+      })
+    }
   }
 
   // No row is skipped.
@@ -179,6 +197,11 @@ fn Rows.key(self, kind: Kind) -> NaturalKey {
 
 // Returns none if the row is a stub.
 fn Rows.attributes(self, columns: [Text]) -> Attributes? {
+  claim (result is none) == every column in columns { natural_key.is_blank(@cell(column)) }
+  claim if result is some(real) {
+    real.size == columns.size and every at, column in columns { real[at] == @cell(column) }
+  }
+
   cells = columns.map(column => Text(@cell(column)))
   if cells.all(cell => natural_key.is_blank(cell)) { none } else { cells }
 }

@@ -71,6 +71,12 @@ fn receive_all(edit members: Dimension, arrivals: [Arrival]) -> List<Surrogate> 
   claim have_arrived(members, arrivals, result)
   claim takes_in(old members, members, arrivals)
 
+  // Without a real row, no member gains a version, becomes complete or goes back to waiting.
+  claim every key: NaturalKey {
+    members.history_of(key) == (old members).history_of(key)
+      or arrivals.any(arrival => arrival.key == key and arrival.attributes is not none)
+  }
+
   var surrogates = List<Surrogate>()
   for done, arrival in arrivals {
     // Stating this makes the proof quicker and steadier.
