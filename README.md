@@ -42,6 +42,12 @@ race. A product feed has the columns product, name, brand and category. If a com
 with other attributes, it gets a new version row under the same surrogate, and the earlier row is
 shown as `superseded`.
 
+A feed's row is a *stub* if its three attribute cells are empty or hold only spaces, as in `C7,,,`.
+Like a sale, it only names its member, so a new key gets a placeholder, and its sales count as
+`waiting`. The real row then fills it in place, with any date or none. **A stub for a member that's
+already complete is accepted and changes nothing.** A stub and a real row for one member in the same
+feed disagree. Blank versions that an earlier release saved stay as they are.
+
 A file must be fully written before it's loaded. A last line needs no ending, so one that's cut off
 inside an amount can load 12.50 as 1.00, and a loaded sale can't be corrected.
 
@@ -70,8 +76,11 @@ any order. Here Ann moves to York:
     York,2027-01,1,1,3.50,1
 
 A version is in force on its `from`, and not on its `until`. The first also covers all earlier dates.
-`show product-history` is the same for products. A row is bad if it disagrees with a loaded one for
-that member and date, or if it has no date and a dated feed has listed its member.
+`show product-history` is the same for products. A real row is bad if it disagrees with a loaded one
+for that member and date, or if it has no date and its member has a real row that's dated.
+
+**A wrong dated row can't be corrected.** The way back is a copy of the warehouse's folder from before
+that load. Put the copy in its place, and run the later loads again.
 
 **Undated history gives a sale the member's last undated version,** whatever the sale's date, until a
 dated feed starts another. Earlier undated versions get no sales, and only `show customers` and
@@ -101,7 +110,13 @@ Of members:
   keys' surrogates, and is still true when the load ends, in whatever order the requests came.
 - Spaces and tabs around a key don't matter, and nor does the letter case of an ASCII key.
 
-Of dates and totals:
+Of stubs:
+- A feed's row is read as a stub just when all of its attribute cells are blank, and otherwise with
+  those cells as written. Which characters count as blank is only tested.
+- When the owner task takes in a stub, it adds a placeholder if the key is new, and nothing else. So
+  a stub never adds a version or makes a member complete, and the real row keeps its surrogate.
+
+Of dates and totals, where a row is a real one and not a stub:
 - A dated row adds what it says of its date and nothing else, and changes nothing if that was loaded
   already. A member refuses just the rows that disagree about a date, and undated ones after dated.
 - A member's versions in force start with its last undated one, or else its earliest dated one. Each
@@ -118,8 +133,8 @@ Of a load that succeeds:
   and no other sale is added.
 - Each row's sale is in the warehouse, with the id, date, quantity and amount from its own cells, and
   with surrogates that lead to the customer and product that the row named.
-- Each member that a feed lists is complete, and what was read from a dated feed is remembered for
-  that date.
+- Each member that a feed lists has a surrogate. If its row is a real one, it's complete, and if that
+  row is dated, what was read from it is remembered for that date.
 
 The last two assume that the mailbox gives each worker the reply to its own request, which is only
 tested. These proofs start from the rows and cells that the CSV reader returns.
@@ -154,6 +169,8 @@ These proofs stop at the calls that lock, read and write the file.
   at once, that the lock is held until the save, and that a warehouse which is cut short is refused.
 - That a member which was saved under older rules for keys is found under today's, and that a
   warehouse from before versions had dates is read with all its versions.
+- That what's saved matches a kept sample with dated history, byte for byte, and that blank versions
+  from before stubs stay as they are.
 - A year of daily feeds, by slow/year.sh, which takes minutes and isn't part of the gate.
 - Letter case outside ASCII, other kinds of spaces, the command line, reading CSV, ids, dates and
   numbers, and all that's printed.
