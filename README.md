@@ -98,45 +98,52 @@ After a year of daily lists for 50,000 customers, the next one loads in about 0.
 every other day was missed. Totals of ten million sales by city and month take about 6 s.
 
 ## What's proved
+In a load, *workers* read the files and send requests to one *owner task*, which alone changes the
+members. The rules for members, stubs and dates are proved of what the owner does with each request.
+**That the workers ask for just what the files say is only tested,** beyond what's listed under "Of a
+load that succeeds". So it's only tested that a whole load leaves a stub's member waiting, stores a
+real row's attributes as written, and leaves alone the members that it doesn't list.
+
 Of members:
-- Each natural key has one surrogate, and no two keys share one. No member is removed or renumbered,
-  or becomes a placeholder again. It keeps its undated versions and all that dated feeds said of it,
-  and each of those has a version row.
+- Each natural key has one surrogate, and no two keys share one.
+- No member is removed or renumbered, or becomes a placeholder again. All the attributes that real
+  rows have given it stay in its version rows.
 - Looking up an unknown key adds one placeholder with the default attributes, and looking up a known
   one changes nothing.
 - Filling a placeholder keeps its surrogate, adds no version, changes only its attributes and marks
   it complete. No other member changes.
-- The owner task does just that for each request, in the dimension that it names. Its reply has those
-  keys' surrogates, and is still true when the load ends, in whatever order the requests came.
+- The owner replies with the surrogates of the keys that it was asked about. Each reply is still true
+  when the load ends, in whatever order the requests came.
 - Spaces and tabs around a key don't matter, and nor does the letter case of an ASCII key.
 
 Of stubs:
-- A feed's row is read as a stub just when all of its attribute cells are blank, and otherwise with
-  those cells as written. Which characters count as blank is only tested.
-- When the owner task takes in a stub, it adds a placeholder if the key is new, and nothing else. So
-  a stub never adds a version or makes a member complete, and the real row keeps its surrogate.
+- A feed's row is read as a stub if all of its attribute cells are blank, and otherwise with those
+  cells as written. Which columns those are, and which characters are blank, is only tested.
+- Given a stub, the owner adds a placeholder if the key is new. It adds no other version, and makes no
+  member complete. The real row keeps the stub's surrogate.
 
 Of dates and totals, where a row is a real one and not a stub:
-- A dated row adds what it says of its date and nothing else, and changes nothing if that was loaded
-  already. A member refuses just the rows that disagree about a date, and undated ones after dated.
-- A member's versions in force start with its last undated one, or else its earliest dated one. Each
-  later one starts on the date of a feed that changed its attributes, and on every feed's date the one
-  in force has what that feed said. So the order in which dated feeds were loaded doesn't matter.
+- A dated row records its member's attributes for that date alone. Loading it again changes nothing.
+- A row clashes with earlier loads in just two cases: it disagrees with one about its member on that
+  date, or it's undated and its member has a dated row.
+- A member's history starts with its last undated version, or else its earliest dated one. Each later
+  version starts on the date of a row that changed its attributes. On any row's date, the version in
+  force has that row's attributes.
+- The same dated rows give a member the same history, in whatever order they were loaded.
 - On any date, exactly one version of each member is in force, and looking up the member's attributes
   on that date gives that version's.
-- The rows of any totals add up to the count, quantity and amount of all the sales. Each row has
-  sales, and its sums are those of just the sales with its combination. Working out a sale's
-  combination, and whether it's waiting, is only tested.
+- Totals count each sale in exactly one row, so they add up to the count, quantity and amount of all
+  the sales. No row is empty. Which row a sale belongs in, and whether it's waiting, is only tested.
 
 Of a load that succeeds:
 - It reads each of its files to the end. Each row of sales counts once, as new or as already loaded,
   and no other sale is added.
 - Each row's sale is in the warehouse, with the id, date, quantity and amount from its own cells, and
   with surrogates that lead to the customer and product that the row named.
-- Each member that a feed lists has a surrogate. If its row is a real one, it's complete, and if that
-  row is dated, what was read from it is remembered for that date.
+- Each member that a feed lists has a surrogate. A real row's member is complete, and a real dated row
+  is recorded for its date.
 
-The last two assume that the mailbox gives each worker the reply to its own request, which is only
+The last two assume that each worker gets the owner's reply to its own request, which is only
 tested. These proofs start from the rows and cells that the CSV reader returns.
 
 Of what's saved:
@@ -148,7 +155,9 @@ Of what's saved:
 - The bytes that are saved read back as the same warehouse, and they're refused if any one byte has
   changed.
 
-These proofs stop at the calls that lock, read and write the file.
+These proofs stop at the calls that lock, read and write the file, and say nothing of changes to it
+during a load. **If the folder or its file is replaced while a load runs, that load saves over the
+replacement,** and any sales that were loaded into it meanwhile are lost.
 
 ## What's checked at run time
 - The dimensions that come back from the owner task are checked against those that went in, for a member
