@@ -64,3 +64,69 @@ Two slips that I planted in a scratch copy passed every proof. In one, the worke
 to the owner as a blank real row, which makes its member complete (a test catches that). In the other,
 the reader leaves out the name column, so `C7,Ann,,` would be a stub. So the rules for stubs and
 members are proved of the reader and of the owner, but not of a whole load.
+
+## 2027-01-07, of eff3065
+The code hasn't changed since the review above, and its bug still happens.
+
+### Bug: switching a link during a load overwrites another warehouse, with no warning
+There are two warehouses, and a link names the one that's in use, as for a new year. The link is
+switched while a load runs (in bash):
+
+    for s in s1 s2 s3; do
+      printf "sale,date,customer,product,quantity,amount\n$s,2027-01-04,c$s,tea,1,1.00\n" > $s.csv
+    done
+    ./latefacts --warehouse a load s1.csv
+    ./latefacts --warehouse b load s3.csv
+    ln -s a current
+
+    ./latefacts --warehouse current load <(sleep 2; cat s2.csv) &   # a slow load
+    sleep 1; ln -sfn b current
+    wait                                                            # "sales: 1 new", and exits with 0
+    ./latefacts --warehouse a show sales
+    ./latefacts --warehouse b show sales
+
+- **The right answer:** b still has s3, and its surrogate 1 still names cs3 (NOTES.md, rules 2 and 5).
+  The slow load adds s2 to one of the warehouses, or fails and says why.
+- **What it did:** b has s1 and s2, and nothing that it had before. Its surrogate 1 now names cs1. a has
+  only s1. Every command exited with 0, and none printed a warning.
+- The same happens with five million sales in a plain file as the slow load.
+- It's akin to the bug above, but needs no second load, and neither folder is moved or replaced.
+  README.md warns only of losing sales that were loaded meanwhile, and here a whole warehouse is lost.
+
+### Small bug: `load` refuses a folder whose path ends in `/.`
+After `./latefacts --warehouse dw load s1.csv`, run `./latefacts --warehouse dw/. load s2.csv`. A script
+gets such a path from `"$PWD/$dir"` when `dir` is `.`.
+
+- **The right answer:** s2 is loaded. `show` and `totals` read `dw/.`, and `load` takes `.` and `dw/./`.
+- **What it did:** it exited with 2, and printed "(an invalid path, such as one with a name that's empty,
+  . or .., or contains a slash): the path or the operation is invalid". Nothing was lost.
+
+### More gaps, for the owner to decide
+The written rules allow each of these. I tried them, and each could hurt a user.
+- **Two stray quotes in an ignored column swallow sales.** With a ditto mark, `"`, as the note of both
+  s2 and s3, the file is valid CSV in which s3 is part of s2's note. s3 wasn't loaded, and nothing warned.
+- **Two shops that number their own sales can lose one.** Two partitions that each had
+  `1001,2027-01-04,walk-in,tea,1,3.50` gave an empty warehouse "1 new, 1 already loaded".
+- **A sale that's sent again with its id in other capitals counts twice,** as s1 and S1 did.
+- **Joining two feeds with `cat` adds a member for good.** The second header became a complete customer
+  called "customer", in the city "city".
+- **A load can report a failure and yet be saved.** When the last sync of the folder failed, it exited
+  with 2 and said only "the system reported an error". Running it again counted nothing twice.
+- **The release before stubs still loads into today's warehouse.** Given a stub's feed again, it made
+  the waiting member complete.
+
+### What else was tried, and found nothing
+- Every Unicode character in a key, in upper, lower and title case, and beside combining marks (4.5
+  million spellings), loaded twice. Every space, control and format character as a stub's cell.
+- 400 random feeds with quotes, line breaks, NULs and shuffled columns, against Python's CSV reader,
+  with a bad row's line number and the order of the totals. 74,686 amounts against Python's decimals.
+- 714 loads with one file call made to fail, and 400 with a timed signal, of seven kinds. Each was saved
+  whole or not at all. Limits on file size and open files, and a partition renamed over while it's read.
+- A 4.6 GB partition (6 s) and a 4.6 GB warehouse (9 s to add a sale). 5,000 partitions against two
+  million customers (2.6 s), 16,000 extra columns, and a million long keys that are nearly alike.
+- About 45 odd names for folders and files, a copy made of hard links, and a warehouse.bin that's a link
+  out of its folder, which is refused.
+- Four earlier builds, each loading beside this one. The three from before dates refuse a warehouse that
+  this one saved, and leave it alone.
+
+README.md's "What's proved" wasn't checked again, as the issue asked.
