@@ -514,6 +514,23 @@ test "a damaged warehouse is reported, and never replaced" with scenarios {
   })
 }
 
+test "a folder is the same warehouse however its path ends, even if it's new" with scenarios {
+  folder = each("dw", "years/2027")
+  ending = each("/.", "/", "/./", "//.", "/./.")
+  with_tool(() => {
+    if each(false, true) {
+      expect run_command("--warehouse {folder} load north").exit_code == 0
+    }
+
+    loaded = run_command("--warehouse {folder}{ending} load north south")
+    expect loaded.stderr == "" and loaded.exit_code == 0
+
+    expect run_command("--warehouse plain load north").exit_code == 0
+    expect run_command("--warehouse plain load south").exit_code == 0
+    expect read_file_bytes("{folder}/warehouse.bin") == read_file_bytes("plain/warehouse.bin")
+  })
+}
+
 test "a wrong command line exits with 2" with scenarios {
   with_tool(() => {
     expect run_command("--help").stdout.contains("usage")
