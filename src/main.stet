@@ -15,11 +15,17 @@ import ./warehouse { Warehouse, keeps_all }
 const closed_pipe_code = 141
 
 // A run writes one file at most, and only after it has taken the lock and finished a load.
-claim never uses files except [files.read, io.make_folders, io.lock, io.save]
+claim never uses files except [
+  files.read,
+  io.make_folders,
+  io.Folder.open_to_edit,
+  io.Folder.lock,
+  io.save,
+]
 
 claim before io.save(_, file, _) {
   not io.save called
-    and io.lock returned _
+    and io.Folder.lock returned _
     and last saved_file.encode returned encoded
     and encoded == file
 }

@@ -29,12 +29,12 @@ pub fn read(folder: Path) -> Warehouse {
 // Saves the warehouse if `change` succeeds, and starts a new one if the folder has none. Other runs
 // wait their turn, or two of them would hand out the same surrogate.
 pub fn update<T, E>(folder: Path, change: fn(edit Warehouse) -> T fails E) -> T {
-  claim before read(from) { from == folder and io.lock returned _ }
+  claim before read(from) { from == folder and io.Folder.lock returned _ }
   claim before io.save(path, _, _) { path == file_in(folder) }
   claim if succeeds { io.save returned _ }
 
   io.make_folders(folder)
-  _lock = io.lock("{folder}/")
+  _lock = io.Folder.open_to_edit(folder).lock()
   var current = read(folder) catch Unreadable(:missing) { Warehouse() }
   outcome = change(edit current)
   io.save(file_in(folder), saved_file.encode(current))
