@@ -25,6 +25,8 @@
 11. Each sale counts once in any totals, so the rows add up to the whole of `show sales`.
 12. A stub never adds a version, or makes a member complete.
 13. The real row keeps the surrogate that the stub gave.
+14. A load never saves over anything but the warehouse that it read. README.md gives the one limit.
+15. Once a load has exited with 0, no other load loses its sales.
 
 ## Other rules
 - Surrogates count from 1 in each dimension, with no gaps. Which new key gets which number depends on
@@ -70,6 +72,9 @@
   just its header.
 - A load waits for any other load of the same warehouse. `show` and `totals` don't wait, and print
   what was last saved.
+- A warehouse has changed under a load if its path leads to another folder, even one that holds the
+  same, or if its file has other bytes. So a load that's still waiting its turn when the folder is
+  replaced is refused too. Touching or backing up the file is no change.
 - A warehouse that the first release saved has no checksum. It's still read, and the next load adds
   one.
 - A warehouse that was saved before versions had dates is still read. After its next load, those

@@ -57,6 +57,18 @@ one. The exit code is 1 for a bad row or header, and 2 for a wrong command line,
 or a file that can't be read as text or written. If only the summary can't be written, the message
 says that the load was saved.
 
+Loads of one warehouse take turns. If a link to it is switched or a copy is put back while a load runs,
+that load saves nothing, exits with 2 and says that the warehouse changed. Run it again.
+
+**One limit remains, at the very end of a save,** while it takes a last look at the old file and then
+renames the new one. That's an instant, plus the time to read the file once.
+- A file that's copied or moved *into the same folder* just then can still be saved over. So put back
+  the whole folder, or hold the loads' lock, as in `flock dw cp copy/warehouse.bin dw`.
+- If the folder is moved or a link is switched just then, the load goes to the folder that it read,
+  and exits with 0, as if it had ended first. The replacement is untouched.
+
+Let a copy finish before you start another load, which could otherwise find no warehouse or half of one.
+
 ## Dates, history and totals
 `--as-of` says that a load's feeds describe their members on that date. Dated feeds can be loaded in
 any order. Here Ann moves to York:
@@ -152,12 +164,12 @@ Of what's saved:
   and their surrogates name the same keys. Reading changes nothing but a key that normalises
   differently today.
 - A warehouse that can't be read is never replaced. A new one is started only if its file is missing.
+- A save is always on the condition that the file still has the bytes that the load read.
 - The bytes that are saved read back as the same warehouse, and they're refused if any one byte has
   changed.
 
-These proofs stop at the calls that lock, read and write the file, and say nothing of changes to it
-during a load. **If the folder or its file is replaced while a load runs, that load saves over the
-replacement,** and any sales that were loaded into it meanwhile are lost.
+These proofs stop at the calls that lock, read and write the file. That those calls notice a replaced
+file or folder is only tested.
 
 ## What's checked at run time
 - The dimensions that come back from the owner task are checked against those that went in, for a member
@@ -176,6 +188,8 @@ replacement,** and any sales that were loaded into it meanwhile are lost.
   summary. That covers the versions' numbers, the order of the totals and the count of changes.
 - That the saved warehouse keeps these rules through kills, power cuts, a failing disk and two loads
   at once, that the lock is held until the save, and that a warehouse which is cut short is refused.
+- That a load leaves alone a warehouse that's put in its place, and any later load's sales there, but
+  for the limit above. Five ways to replace one are tried before each of a load's file operations.
 - That a member which was saved under older rules for keys is found under today's, and that a
   warehouse from before versions had dates is read with all its versions.
 - That what's saved matches a kept sample with dated history, byte for byte, and that blank versions

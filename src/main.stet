@@ -1,13 +1,14 @@
 // The latefacts command, which loads sales into a warehouse and prints its tables and totals.
 import cli
 import error
+import file_changes { Snapshot }
 import io
 import system
 import time
 import ./loader { BadInput, Input }
 import ./reports { Table }
 import ./saved_file
-import ./storage { Unreadable }
+import ./storage { Changed, Unreadable }
 import ./totals
 import ./warehouse { Warehouse, keeps_all }
 
@@ -20,11 +21,11 @@ claim never uses files except [
   io.make_folders,
   io.Folder.open_to_edit,
   io.Folder.lock,
-  io.save,
+  Snapshot.replace_if_unchanged,
 ]
 
-claim before io.save(_, file, _) {
-  not io.save called
+claim before Snapshot.replace_if_unchanged(_, _, file, _) {
+  not Snapshot.replace_if_unchanged called
     and io.Folder.lock returned _
     and last saved_file.encode returned encoded
     and encoded == file
@@ -36,8 +37,8 @@ claim before saved_file.encode(now) {
 
 // What's saved keeps all that was there. So a warehouse that can't be read is never replaced.
 claim before saved_file.encode(now) {
-  storage.read failed Unreadable(:missing)
-    or (last storage.read returned was and keeps_all(was, now))
+  storage.warehouse_in failed Unreadable(:missing)
+    or (last storage.warehouse_in returned was and keeps_all(was, now))
 }
 
 // Loads sales in parallel, with placeholders for customers and products that haven't arrived.
@@ -134,6 +135,8 @@ fn main() -> u8 {
       BadInput(bad) => report_error(1, "{bad.file}: line {bad.row.line}: {bad.row.problem}")
       Unreadable(:missing) => report_error(2, "{folder}: nothing has been loaded here")
       Unreadable(:damaged) => report_error(2, "{folder}: the warehouse is damaged")
+      Changed(_) =>
+        report_error(2, "{folder}: the warehouse changed while this load ran, so nothing was saved")
       io.Error(e) => report_error(2, "{e.unquoted()}")
       error.Error(e) => report_error(2, "the load was interrupted: {e}")
     }

@@ -624,7 +624,8 @@ fn fate_of_load(way: Replacement, n: Int) -> Fate? {
     },
   )
 
-  expect (try later).exit_code == 0
+  later_load = try later
+  expect later_load.exit_code == 0
   sales = rows("sales")
   ids = sales.map(row => Text(row.cut(',').0)).sorted().join(" ")
   if slow.exit_code == 0 and ids == "l1 n1 n2 s1" { return :overwrote_copy }

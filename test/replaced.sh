@@ -37,6 +37,14 @@ eval "$way"
 expect_slow_load_is_refused current
 { show a; show b; } | diff expected -
 
+# A folder that holds just the same is still another warehouse, with a lock of its own.
+way='ln -sfn twin current'
+cp -r b twin
+start_slow_load current
+eval "$way"
+expect_slow_load_is_refused current
+diff -r b twin
+
 load right s1.csv
 load right s3.csv
 show right > expected
