@@ -499,6 +499,29 @@ test "a load with a bad file says where, and saves nothing" with scenarios {
   })
 }
 
+fn cut_off(file: Str, line: Int) -> CommandResult {
+  failure(1, "{file}: line {line}: the last line has no line ending, so the file may be cut off")
+}
+
+test "a file that's cut off in its last cell is refused, and loads once it's whole" with scenarios {
+  with_tool(() => {
+    cut = sales_header + "s1,2027-01-04,C1,tea,2,7.00\ns2,2027-01-05,c2,tea,1,1"
+    write_file("sales", cut)
+    expect latefacts("load sales") == cut_off("sales", 3)
+    write_file("sales", cut + "2.50\ns3,2027-01-06,c1,TEA,1,3.50\n")
+    added = "2 new, 0 filled, 0 changed, 2 placeholders left"
+    expect latefacts("load sales")
+      == summary(3, added, "1 new, 0 filled, 0 changed, 1 placeholder left")
+
+    write_file("feed", "customer,name,city,country\r\nC1,Ann Lee,Leeds,U")
+    expect latefacts("load --as-of 2027-01-04 --customers feed") == cut_off("feed", 2)
+    write_file("feed", "customer,name,city,country\r\nC1,Ann Lee,Leeds,UK\r\n")
+    expect latefacts("load --as-of 2027-01-04 --customers feed").exit_code == 0
+    expect latefacts("totals --by country,city,brand").stdout.lines()[1..]
+      == ["UK,Leeds,Unknown,2,3,10.50,2", "Unknown,Unknown,Unknown,1,1,12.50,1"]
+  })
+}
+
 test "a damaged warehouse is reported, and never replaced" with scenarios {
   with_tool(() => {
     expect latefacts("show sales") == failure(2, "dw: nothing has been loaded here")
