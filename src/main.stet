@@ -1,5 +1,6 @@
 // The latefacts command, which loads sales into a warehouse and prints its tables and totals.
 import cli
+import csv
 import error
 import file_changes { Snapshot }
 import io
@@ -40,6 +41,9 @@ claim before saved_file.encode(now) {
   storage.warehouse_in failed Unreadable(:missing)
     or (last storage.warehouse_in returned was and keeps_all(was, now))
 }
+
+// No row is taken from a file that stops inside a line, since its last cell may be cut short.
+claim before csv.reader(text, _) { text.is_empty() or text.ends_with("\n") }
 
 // Loads sales in parallel, with placeholders for customers and products that haven't arrived.
 data Options {

@@ -522,6 +522,39 @@ test "a file that's cut off in its last cell is refused, and loads once it's who
   })
 }
 
+// These have a byte-order mark, both line endings, letters of several bytes and a quoted line
+// break.
+table Whole | option: Str    | text: Str {
+  sales     | ""             | "sale,date,customer,product,quantity,amount\ns1,2027-01-04,Zoë,tea,1,12.50\n"
+  customers | "--customers " | "\u{feff}customer,name,city,country\r\nC1,Ann,Köln,UK\r\nC2,,,日本\r\n"
+  products  | "--products "  | "product,name,brand,category\n\ntea,\"Green\ntea\",Acme,\"Drinks\"\n"
+}
+
+test "wherever a file is cut inside a line, nothing is loaded" with scenarios {
+  whole = each(Whole.all)
+  with_tool(() => {
+    for size in 1..whole.text.size {
+      kept = whole.text.bytes[..size]
+      is_quoted = kept.count(byte => byte == '"') % 2 == 1
+      if kept.ends_with("\n") and not is_quoted { continue }
+
+      write_file("cut", kept)
+      line = kept.count(byte => byte == '\n')
+      expect latefacts("load north {whole.option}cut")
+        == if kept.ends_with("\n") {
+          failure(1, "cut: line {line}: a quote isn't closed")
+        } else {
+          cut_off("cut", line + 1)
+        }
+
+      expect read_file_bytes("dw/warehouse.bin") is none
+    }
+
+    write_file("cut", whole.text)
+    expect latefacts("load north {whole.option}cut").exit_code == 0
+  })
+}
+
 test "a damaged warehouse is reported, and never replaced" with scenarios {
   with_tool(() => {
     expect latefacts("show sales") == failure(2, "dw: nothing has been loaded here")
