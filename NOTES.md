@@ -27,6 +27,7 @@
 13. The real row keeps the surrogate that the stub gave.
 14. A load never saves over anything but the warehouse that it read. README.md gives the one limit.
 15. Once a load has exited with 0, no other load loses its sales.
+16. A file that's cut off inside a line loads nothing.
 
 ## Other rules
 - Surrogates count from 1 in each dimension, with no gaps. Which new key gets which number depends on
@@ -59,8 +60,9 @@
 - `--as-of` needs a feed, though that may have no rows. It has no effect on the load's sales.
 - A real row's attributes are stored exactly as written, even if they're "Unknown" or some are blank.
 - Files are UTF-8, with a header. Columns are found by name in any case, and extra ones are ignored.
-  Only a needed column has to have a name of its own. Each row has as many cells as the header. A
-  last line needs no ending.
+  Only a needed column has to have a name of its own. Each row has as many cells as the header.
+- A line ends with LF or CR LF, and not with a CR alone. A last line with no ending is reported before
+  any other fault in its file, even if that isn't UTF-8, since a cut may fall inside a letter.
 - A date is YYYY-MM-DD. A quantity is whole. An amount is never rounded, so 1.505 is refused, but
   1.500 is 1.50 and 1e2 is 100.00. Both may be zero or negative, as for a return.
 - A summary compares the warehouse before and after. So a placeholder that's made and filled in the

@@ -48,14 +48,16 @@ Like a sale, it only names its member, so a new key gets a placeholder, and its 
 already complete is accepted and changes nothing.** A stub and a real row for one member in the same
 feed disagree. Blank versions that an earlier release saved stay as they are.
 
-A file must be fully written before it's loaded. A last line needs no ending, so one that's cut off
-inside an amount can load 12.50 as 1.00, and a loaded sale can't be corrected.
+A partition or a feed whose last line has no line ending is refused, since it may be cut off. If you
+know that it's whole, add the ending with `echo >> FILE`, or in bash load `<(cat FILE; echo)`.
+**A cut just after a line ending isn't noticed.** The rows before it load, and loading the whole file
+later adds the rest.
 
 A load is saved whole or not at all. It's safe to run it again, unless it has an undated feed and a
 newer feed has been loaded since. It would then supersede an undated one, or be refused after a dated
-one. The exit code is 1 for a bad row or header, and 2 for a wrong command line, a damaged warehouse,
-or a file that can't be read as text or written. If only the summary can't be written, the message
-says that the load was saved.
+one. The exit code is 1 for a bad row, header or last line, and 2 for a wrong command line, a damaged
+warehouse, or a file that can't be read as text or written. If only the summary can't be written, the
+message says that the load was saved.
 
 Loads of one warehouse take turns. If a link to it is switched or a copy is put back while a load runs,
 that load saves nothing, exits with 2 and says that the warehouse changed. Run it again.
@@ -148,8 +150,8 @@ Of dates and totals, where a row is a real one and not a stub:
   the sales. No row is empty. Which row a sale belongs in, and whether it's waiting, is only tested.
 
 Of a load that succeeds:
-- It reads each of its files to the end. Each row of sales counts once, as new or as already loaded,
-  and no other sale is added.
+- It reads each of its files to the end, and none of them lacks its last line ending. Each row of sales
+  counts once, as new or as already loaded, and no other sale is added.
 - Each row's sale is in the warehouse, with the id, date, quantity and amount from its own cells, and
   with surrogates that lead to the customer and product that the row named.
 - Each member that a feed lists has a surrogate. A real row's member is complete, and a real dated row

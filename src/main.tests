@@ -237,6 +237,7 @@ test "sales are totaled under the city of their date, though the feeds came out 
         s5,2027-03-01,c1,tea,3,10.50
         s6,2027-02-14,C2,tea,1,3.50
         s7,2027-03-02,c1,tea,-1,-3.50
+
         """,
     )
     write_file("products", "product,name,brand,category\nTea,Black tea,Acme,Drinks\n")
@@ -294,6 +295,7 @@ test "a stub's member waits as a placeholder, until its real row fills it in pla
         s1,2027-01-04,C1,tea,2,7.00
         s2,2027-01-05,c2,TEA,1,3.50
         s3,2027-01-09,c1,tea,4,14.00
+
         """,
     )
     write_file("listed", "product,name,brand,category,note\nTea,,,,coming soon\n")
@@ -494,6 +496,8 @@ test "a load with a bad file says where, and saves nothing" with scenarios {
       == failure(1, "blank: line 3: the customer is blank")
     expect latefacts("load south reused")
       == failure(1, "reused: line 2: there's already a different sale with this id")
+    write_file("latin", concat([sales_header, "x1,2027-01-04,Zo", [u8(0xeb)], ",tea,1,1\n"]))
+    expect latefacts("load south latin") == failure(2, "latin: it isn't UTF-8 text")
     expect latefacts("load south west") == failure(2, "west: no such file or folder")
     expect read_file_bytes("dw/warehouse.bin") == saved
   })
