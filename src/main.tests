@@ -559,6 +559,34 @@ test "wherever a file is cut inside a line, nothing is loaded" with scenarios {
   })
 }
 
+test "feeds that were joined are refused at the second header" with scenarios {
+  with_tool(() => {
+    problem = "this row is a header, as if two feeds were joined"
+    write_file("joined", ann_in_leeds + customers_header + "C2,Bo Chan,York,UK\n")
+    expect latefacts("load --as-of 2027-01-04 --customers joined")
+      == failure(1, "joined: line 3: {problem}")
+
+    write_file(
+      "mixed",
+      """
+        product,name,brand,category,note
+        Tea,Black tea,Acme,Drinks,
+        Fig,Dried figs,Acme,Fruit,
+        \u{feff}Category,note, Name ,PRODUCT,brand
+        Spreads,,Plum jam,Jam,Acme
+
+        """,
+    )
+    expect latefacts("load --products mixed") == failure(1, "mixed: line 4: {problem}")
+    expect read_file_bytes("dw/warehouse.bin") is none
+
+    write_file("alike", ann_in_leeds + "Customer,Name,City,UK\n")
+    expect latefacts("load --as-of 2027-01-04 --customers alike").exit_code == 0
+    expect rows("customers")
+      == ["1,c1,1,complete,Ann Lee,Leeds,UK", "2,customer,1,complete,Name,City,UK"]
+  })
+}
+
 test "a damaged warehouse is reported, and never replaced" with scenarios {
   with_tool(() => {
     expect latefacts("show sales") == failure(2, "dw: nothing has been loaded here")
