@@ -151,3 +151,43 @@ test "no extra columns change what's read, wherever they are" (extras: List<Extr
   expect first_feed(file_with(member, extras), :customer)
     == [Arrival { key: NaturalKey("c1"), attributes: ["Ann", "Leeds", "UK"] }]
 }
+
+// Ways to write a column's name. A header matches only the first four.
+type Style = plain | loud | padded | quoted | longer | wide_space
+
+fn Style.cell(self, name: Str) -> Text {
+  match self {
+    :plain => Text(name)
+    :loud => name.upper_ascii()
+    :padded => " {name}\t"
+    :quoted => "\"{name}\""
+    :longer => "{name}s"
+    :wide_space => "\u{a0}{name}"
+  }
+}
+
+data Written { style: Style, position: u8 }
+
+test "a feed's row is refused just if it would do as the header" (cells: [Written; 4]) {
+  kind = each(Kind.all)
+  names = [Text(kind.name)] + warehouse.attribute_columns(kind)
+  var row: List<Text> = ["note"]
+  for at, cell in cells {
+    row.insert(Int(cell.position) % (row.size + 1), cell.style.cell(names[at]))
+  }
+
+  line = "{each("", "\u{feff}")}{row.join(",")}\n"
+  joined = "{names.join(",")},note\nk1,a,b,c,\n{line}k2,a,b,c,\n"
+
+  // A mark in front of a quote isn't valid CSV, except at the start of a file.
+  if is_header(line, kind) or line.starts_with("\u{feff}\"") {
+    expect first_feed(joined, kind) fails BadRow { line: 3, .. }
+  } else {
+    expect first_feed(joined, kind).size == 3
+  }
+}
+
+fn is_header(line: Str, kind: Kind) -> Bool {
+  _ = first_feed(line, kind) catch _ { return false }
+  true
+}
