@@ -61,6 +61,8 @@
 - A real row's attributes are stored exactly as written, even if they're "Unknown" or some are blank.
 - Files are UTF-8, with a header. Columns are found by name in any case, and extra ones are ignored.
   Only a needed column has to have a name of its own. Each row has as many cells as the header.
+- A feed's row that names all four columns is bad even if a name is in an ignored column, comes twice
+  or follows a byte-order mark. A member that such a row made under older rules stays.
 - A line ends with LF or CR LF, and not with a CR alone. A last line with no ending is reported before
   any other fault in its file, even if that isn't UTF-8, since a cut may fall inside a letter.
 - A date is YYYY-MM-DD. A quantity is whole. An amount is never rounded, so 1.505 is refused, but

@@ -48,6 +48,9 @@ Like a sale, it only names its member, so a new key gets a placeholder, and its 
 already complete is accepted and changes nothing.** A stub and a real row for one member in the same
 feed disagree. Blank versions that an earlier release saved stay as they are.
 
+Feeds can't be joined with `cat`. A row that has all four of its feed's column names, in any order, is
+taken for a second header and is bad. A row with only some of them is an ordinary one.
+
 A partition or a feed whose last line has no line ending is refused, since it may be cut off. If you
 know that it's whole, add the ending with `echo >> FILE`, or in bash load `<(cat FILE; echo)`.
 **A cut just after a line ending isn't noticed.** The rows before it load, and loading the whole file
@@ -196,6 +199,7 @@ file or folder is only tested.
   warehouse from before versions had dates is read with all its versions.
 - That what's saved matches a kept sample with dated history, byte for byte, and that blank versions
   from before stubs stay as they are.
+- That a feed's row is refused if it would do as the header.
 - A year of daily feeds, by slow/year.sh, which takes minutes and isn't part of the gate.
 - Letter case outside ASCII, other kinds of spaces, the command line, reading CSV, ids, dates and
   numbers, and all that's printed.

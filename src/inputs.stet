@@ -111,12 +111,17 @@ pub fn read_feed(text: Str, kind: Kind, as_of: Day?, loaded: Dimension) -> List<
   }
 
   columns = warehouse.attribute_columns(kind)
-  var rows = Rows(text, [Text(kind.name)] + columns)
+  header = [Text(kind.name)] + columns
+  var rows = Rows(text, header)
   var arrivals = List<Arrival>(), first_rows = Map<NaturalKey, FirstRow>()
   while rows.next() {
     invariant every at, arrival in arrivals { first_rows.get(arrival.key)?.arrival == at }
     invariant every key, first in first_rows { arrivals.get(first.arrival)?.key == key }
     invariant every Rows.key(_, _) returned key { first_rows.has(key) }
+
+    if rows.is_header(header) {
+      fail rows.bad("this row is a header, as if two feeds were joined")
+    }
 
     key = rows.key(kind)
     attributes = rows.attributes(columns)
@@ -179,6 +184,14 @@ fn Rows.next(edit self) -> Bool {
   }
 
   has_row
+}
+
+// Returns whether the row names all of these columns, as a header would. One from a file that was
+// joined to this one may still have its byte-order mark.
+fn Rows.is_header(self, columns: [Text]) -> Bool {
+  columns.all(column => {
+    @reader.row.any(cell => cell.trim_prefix("\u{feff}").trim().equals_no_case_ascii(column))
+  })
 }
 
 fn Rows.cell(self, column: Str) -> Str {
