@@ -1,11 +1,7 @@
 # Notes
 
 ## Open questions about the spec
-- **Is it right to ignore a stub for a member that's already complete?** The ticket on stubs says that
-  a member that a stub lists is a placeholder after the load, but rule 7 says that no member becomes
-  one again. Rule 7 is kept: the stub is accepted and changes nothing, as a sale naming the member
-  would. Refusing it would break rule 9, since a stub's feed may be loaded late, or again. So a feed
-  can no longer blank all three of a member's attributes.
+None.
 
 ## Rules that must always hold
 1. Each natural key has exactly one surrogate, even when two partitions meet it at the same moment,
@@ -46,6 +42,8 @@
   member, but two rows that disagree about one are bad. It says nothing of members that it leaves out.
 - A stub is a feed's row whose three attribute cells are empty, or hold only the spaces that keys
   ignore. Like a sale, it only names its member, which gets a placeholder if its key is new.
+- A stub for a complete member is accepted and changes nothing, so a feed can't blank all three of a
+  member's attributes.
 - A feed may repeat a stub, however it's spaced, but a stub and a real row for one member disagree.
 - A stub's date isn't remembered, and a stub clashes with no other load's row, earlier or later. So
   even an undated stub is accepted for a member that has dated rows.
