@@ -198,6 +198,7 @@ fn work_through(file: Input, loaded: Dimensions, batch_size: BatchSize) -> List<
 // shows that. It may also stop inside a letter, so this looks at the bytes before it takes them as
 // text.
 fn read_whole(file: Path) -> Text {
+  claim if succeeds { result.is_empty() or result.ends_with("\n") }
   claim if succeeds {
     any io.read(path, _) returned contents { path == file and contents == result.bytes }
   }

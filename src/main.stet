@@ -25,6 +25,8 @@ claim never uses files except [
   Snapshot.replace_if_unchanged,
 ]
 
+claim never uses Snapshot.replace_if_unchanged except [storage.update]
+
 claim before Snapshot.replace_if_unchanged(_, _, file, _) {
   not Snapshot.replace_if_unchanged called
     and io.Folder.lock returned _
