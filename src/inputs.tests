@@ -131,7 +131,9 @@ fn file_with(columns: [(Text, Text)], extras: [Extra]) -> Text {
   text
 }
 
-test "no extra columns change what's read, wherever they are" (extras: List<Extra>) {
+test "no extra columns change what's read, unless they make the row a header" (
+  extras: List<Extra>,
+) {
   sale: List<(Text, Text)> = [
     ("sale", "S1"),
     ("date", "2027-01-04"),
@@ -148,8 +150,19 @@ test "no extra columns change what's read, wherever they are" (extras: List<Extr
     ("city", "Leeds"),
     ("country", "UK"),
   ]
-  expect first_feed(file_with(member, extras), :customer)
-    == [Arrival { key: NaturalKey("c1"), attributes: ["Ann", "Leeds", "UK"] }]
+  feed = file_with(member, extras)
+  cells = extras.map(extra => extra.cell.trim_prefix("\u{feff}").trim().lower_ascii())
+  if member.all(column => cells.has(column.0)) {
+    expect first_feed(feed, :customer) fails BadRow { line: 2, .. }
+  } else {
+    expect first_feed(feed, :customer)
+      == [Arrival { key: NaturalKey("c1"), attributes: ["Ann", "Leeds", "UK"] }]
+  }
+}
+
+test "a row is a header even if the names are all in ignored columns" {
+  feed = "customer,name,city,country,,,,\nc1,Ann,Leeds,UK,country,city,name,customer\n"
+  expect first_feed(feed, :customer) fails BadRow { line: 2, .. }
 }
 
 // Ways to write a column's name. A header matches only the first four.
