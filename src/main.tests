@@ -6,76 +6,43 @@ import server/scenarios {
   CommandResult, check_all_or_nothing, check_concurrent, read_file_bytes, run_command,
   start_command, write_file,
 }
-
-const sales_header = "sale,date,customer,product,quantity,amount\n"
-const customers_header = "customer,name,city,country\n"
-const north = sales_header + "n1,2027-01-04,C1,tea,2,7.00\nn2,2027-01-04,c2,TEA,1,3.50\n"
-const south = sales_header + "s1,2027-01-05, c1 ,Tea,1,3.50\n"
-const ann_in_leeds = customers_header + "C1,Ann Lee,Leeds,UK\n"
-
-const show_all: List<Text> = [
-  "--warehouse dw show customers",
-  "--warehouse dw show products",
-  "--warehouse dw show sales",
-  "--warehouse dw show customer-history",
-]
-
-// Runs a test's commands on a machine that starts with these files.
-fn with_tool(scene: fn()) {
-  files: [(Str, [u8])] = [("north", north), ("south", south), ("customers", ann_in_leeds)]
-  scenarios.run(main, autostart: false, files: files, scene)
-}
-
-fn latefacts(arguments: Str) -> CommandResult { run_command("--warehouse dw {arguments}") }
-
-// Returns a table's rows, without its header.
-fn rows(table: Str) -> List<Text> {
-  shown = latefacts("show {table}")
-  expect shown.exit_code == 0
-  shown.stdout.lines()[1..].map(line => Text(line))
-}
-
-fn failure(exit_code: u8, message: Str) -> CommandResult {
-  CommandResult { exit_code, stderr: "latefacts: {message}\n" }
+import ./scenes/tool {
+  ann_in_leeds, customers_header, failure, latefacts, load_ann, north, rows, sales_header, show_all,
+  south, summary, with_tool,
 }
 
 test "early facts load at once, and keep their surrogates as members arrive and change"
     with scenarios {
   with_tool(() => {
-    expect latefacts("load north south").stdout.lines() == [
-      "sales: 3 new, 0 already loaded",
-      "customers: 2 new, 0 filled, 0 changed, 2 placeholders left",
-      "products: 1 new, 0 filled, 0 changed, 1 placeholder left",
-    ]
+    expect latefacts("load north south") == summary(
+      sales: "3 new, 0 already loaded",
+      customers: "2 new, 0 filled, 0 changed, 2 placeholders left",
+      products: "1 new, 0 filled, 0 changed, 1 placeholder left",
+    )
     sales = rows("sales")
     expect sales
       == ["n1,2027-01-04,1,1,2,7.00", "n2,2027-01-04,2,1,1,3.50", "s1,2027-01-05,1,1,1,3.50"]
 
     waiting = "2,c2,1,placeholder,Unknown,Unknown,Unknown"
-    expect latefacts("load --customers customers").stdout.contains("customers: 0 new, 1 filled")
+    expect latefacts("load --customers customers") == summary(
+      customers: "0 new, 1 filled, 0 changed, 1 placeholder left",
+      products: "0 new, 0 filled, 0 changed, 1 placeholder left",
+    )
     expect rows("customers") == ["1,c1,1,complete,Ann Lee,Leeds,UK", waiting]
 
     write_file("moved", customers_header + "c1,Ann Lee,York,UK\n")
     write_file("products", "product,name,brand,category\nTEA,Green tea,Acme,Drinks\n")
-    expect latefacts("load north --customers moved --products products").stdout.lines() == [
-      "sales: 0 new, 2 already loaded",
-      "customers: 0 new, 0 filled, 1 changed, 1 placeholder left",
-      "products: 0 new, 1 filled, 0 changed, 0 placeholders left",
-    ]
+    expect latefacts("load north --customers moved --products products") == summary(
+      sales: "0 new, 2 already loaded",
+      customers: "0 new, 0 filled, 1 changed, 1 placeholder left",
+      products: "0 new, 1 filled, 0 changed, 0 placeholders left",
+    )
     expect rows("customers")
       == ["1,c1,1,superseded,Ann Lee,Leeds,UK", "1,c1,2,complete,Ann Lee,York,UK", waiting]
     expect rows("products") == ["1,tea,1,complete,Green tea,Acme,Drinks"]
     expect rows("sales") == sales
   })
 }
-
-// Loads a feed in which Ann Lee lives in this city.
-fn load_ann(city: Str, as_of: Str) -> CommandResult {
-  write_file("ann", customers_header + "c1,Ann Lee,{city},UK\n")
-  latefacts("load --as-of {as_of} --customers ann")
-}
-
-fn customers_line(loaded: CommandResult) -> Text { loaded.stdout.lines()[1] }
 
 test "a late feed splits a version or moves its start, and only that counts as a change"
     with scenarios {
@@ -88,8 +55,10 @@ test "a late feed splits a version or moves its start, and only that counts as a
       ("York", "2027-02-10", "0 filled, 0 changed"),
       ("York", "2027-01-20", "0 filled, 1 changed"),
     ] {
-      expect customers_line(load_ann(city, as_of))
-        == "customers: 0 new, {counts}, 0 placeholders left"
+      expect load_ann(city, as_of) == summary(
+        customers: "0 new, {counts}, 0 placeholders left",
+        products: "0 new, 0 filled, 0 changed, 1 placeholder left",
+      )
     }
 
     expect rows("customers") == [
@@ -137,8 +106,10 @@ test "the last saved undated version comes before dated ones, and keeps its numb
     expect rows("customer-history")[0] == "1,ann,2,,,Ann,York,UK"
 
     write_file("moved", customers_header + "ann,Ann,Hull,UK\nbo,Bo,Bath,UK\n")
-    expect customers_line(latefacts("load --as-of 0000-01-01 --customers moved"))
-      == "customers: 0 new, 1 filled, 1 changed, 1 placeholder left"
+    expect latefacts("load --as-of 0000-01-01 --customers moved") == summary(
+      customers: "0 new, 1 filled, 1 changed, 1 placeholder left",
+      products: "0 new, 0 filled, 0 changed, 2 placeholders left",
+    )
     expect rows("customer-history") == [
       "1,ann,2,,0000-01-01,Ann,York,UK",
       "1,ann,3,0000-01-01,,Ann,Hull,UK",
@@ -217,13 +188,6 @@ test "two dated loads at once act as if one ran after the other" with scenarios 
   })
 }
 
-fn summary(sales: Int, customers: Str, products: Str) -> CommandResult {
-  CommandResult {
-    exit_code: 0,
-    stdout: "sales: {sales} new, 0 already loaded\ncustomers: {customers}\nproducts: {products}\n",
-  }
-}
-
 test "sales are totaled under the city of their date, though the feeds came out of order"
     with scenarios {
   with_tool(() => {
@@ -247,11 +211,12 @@ test "sales are totaled under the city of their date, though the feeds came out 
     changed = "0 new, 0 filled, 1 changed, 1 placeholder left"
     same = "0 new, 0 filled, 0 changed, 1 placeholder left"
 
-    expect latefacts("load sales") == summary(7, added, added)
+    expect latefacts("load sales")
+      == summary(sales: "7 new, 0 already loaded", customers: added, products: added)
     expect latefacts("load --as-of 2027-03-01 --customers customers --products products")
-      == summary(0, filled, filled)
-    expect load_ann("Leeds", "2027-01-10") == summary(0, same, same)
-    expect load_ann("York", "2027-02-01") == summary(0, changed, same)
+      == summary(customers: filled, products: filled)
+    expect load_ann("Leeds", "2027-01-10") == summary(customers: same, products: same)
+    expect load_ann("York", "2027-02-01") == summary(customers: changed, products: same)
     expect latefacts("load --as-of 2027-01-10 --customers other") == failure(
       1,
       "other: line 3: this customer was already loaded with other attributes for this date",
@@ -283,11 +248,8 @@ test "a stub's member waits as a placeholder, until its real row fills it in pla
       "opened",
       customers_header + "C1,,,\nC2, ,\t,\n c1 ,  ,,\nC3,,,\nC4,\"\",\"\",\"\"\n",
     )
-    expect latefacts("load --as-of 2027-01-04 --customers opened") == summary(
-      0,
-      "4 new, 0 filled, 0 changed, 4 placeholders left",
-      "0 new, 0 filled, 0 changed, 0 placeholders left",
-    )
+    expect latefacts("load --as-of 2027-01-04 --customers opened")
+      == summary(customers: "4 new, 0 filled, 0 changed, 4 placeholders left")
 
     write_file(
       "sales",
@@ -300,17 +262,16 @@ test "a stub's member waits as a placeholder, until its real row fills it in pla
     )
     write_file("listed", "product,name,brand,category,note\nTea,,,,coming soon\n")
     expect latefacts("load sales --products listed") == summary(
-      3,
-      "0 new, 0 filled, 0 changed, 4 placeholders left",
-      "1 new, 0 filled, 0 changed, 1 placeholder left",
+      sales: "3 new, 0 already loaded",
+      customers: "0 new, 0 filled, 0 changed, 4 placeholders left",
+      products: "1 new, 0 filled, 0 changed, 1 placeholder left",
     )
 
     write_file("later", customers_header + "C1,Ann Lee,Leeds,UK\nC2,,,\nC5,,Unknown,\n")
     write_file("products", "product,name,brand,category\nTea,Black tea,Acme,Drinks\n")
     expect latefacts("load --as-of 2027-01-08 --customers later --products products") == summary(
-      0,
-      "1 new, 1 filled, 0 changed, 3 placeholders left",
-      "0 new, 1 filled, 0 changed, 0 placeholders left",
+      customers: "1 new, 1 filled, 0 changed, 3 placeholders left",
+      products: "0 new, 1 filled, 0 changed, 0 placeholders left",
     )
     expect latefacts("totals --by city,brand").stdout.lines() == [
       "city,brand,sales,quantity,amount,waiting",
@@ -323,13 +284,12 @@ test "a stub's member waits as a placeholder, until its real row fills it in pla
       == failure(1, "both: line 3: this customer has other attributes on line 2")
 
     // A real row may have its stub's own date, or none.
-    same = "0 new, 0 filled, 0 changed, 0 placeholders left"
     write_file("same-day", customers_header + "C2,Bo Chan,Hull,UK\n")
     expect latefacts("load --as-of 2027-01-04 --customers same-day")
-      == summary(0, "0 new, 1 filled, 0 changed, 2 placeholders left", same)
+      == summary(customers: "0 new, 1 filled, 0 changed, 2 placeholders left")
     write_file("undated", customers_header + "C3,Cy Day,York,UK\nC4,,,\n")
     expect latefacts("load --customers undated")
-      == summary(0, "0 new, 1 filled, 0 changed, 1 placeholder left", same)
+      == summary(customers: "0 new, 1 filled, 0 changed, 1 placeholder left")
     expect rows("customers") == [
       "1,c1,1,complete,Ann Lee,Leeds,UK",
       "2,c2,1,complete,Bo Chan,Hull,UK",
@@ -349,8 +309,7 @@ test "a stub and its real row save the same in either order, whatever their date
     expect run_command("--warehouse other load --customers customers{real}").exit_code == 0
 
     expect latefacts("load --customers customers{real}").exit_code == 0
-    expect customers_line(latefacts("load --customers stub{stub}"))
-      == "customers: 0 new, 0 filled, 0 changed, 0 placeholders left"
+    expect latefacts("load --customers stub{stub}") == summary()
     expect rows("customers") == ["1,c1,1,complete,Ann Lee,Leeds,UK"]
     expect read_file_bytes("dw/warehouse.bin") == read_file_bytes("other/warehouse.bin")
   })
@@ -371,8 +330,8 @@ test "blank versions that were already saved stay as they are" with scenarios {
       1,
       "real: line 3: this customer was already loaded with other attributes for this date",
     )
-    expect customers_line(latefacts("load --as-of 2027-01-08 --customers real"))
-      == "customers: 0 new, 0 filled, 2 changed, 0 placeholders left"
+    expect latefacts("load --as-of 2027-01-08 --customers real")
+      == summary(customers: "0 new, 0 filled, 2 changed, 0 placeholders left")
     expect rows("customers") == [
       "1,c1,1,superseded,,,",
       "1,c1,2,complete,Ann,Leeds,UK",
@@ -513,9 +472,11 @@ test "a file that's cut off in its last cell is refused, and loads once it's who
     write_file("sales", cut)
     expect latefacts("load sales") == cut_off("sales", 3)
     write_file("sales", cut + "2.50\ns3,2027-01-06,c1,TEA,1,3.50\n")
-    added = "2 new, 0 filled, 0 changed, 2 placeholders left"
-    expect latefacts("load sales")
-      == summary(3, added, "1 new, 0 filled, 0 changed, 1 placeholder left")
+    expect latefacts("load sales") == summary(
+      sales: "3 new, 0 already loaded",
+      customers: "2 new, 0 filled, 0 changed, 2 placeholders left",
+      products: "1 new, 0 filled, 0 changed, 1 placeholder left",
+    )
 
     write_file("feed", "customer,name,city,country\r\nC1,Ann Lee,Leeds,U")
     expect latefacts("load --as-of 2027-01-04 --customers feed") == cut_off("feed", 2)
@@ -856,7 +817,7 @@ fn Sale.joined(self) -> Text {
 
 // Writes a load's files, and takes them into the model. Returns the summary that the load should
 // print, or none if it should be refused.
-fn Model.write_load(edit self, load: Load) -> List<Text>? {
+fn Model.write_load(edit self, load: Load) -> CommandResult? {
   was = copy self
   var repeated = 0, is_refused = false
   for (name, partition) in [("part0", load.north), ("part1", load.south)] {
@@ -889,11 +850,11 @@ fn Model.write_load(edit self, load: Load) -> List<Text>? {
     return none
   }
 
-  [
-    "sales: {@sales.size - was.sales.size} new, {repeated} already loaded",
-    "customers: {changes(was.customers, @customers)}",
-    "products: {changes(was.products, @products)}",
-  ]
+  summary(
+    sales: "{@sales.size - was.sales.size} new, {repeated} already loaded",
+    customers: changes(was.customers, @customers),
+    products: changes(was.products, @products),
+  )
 }
 
 fn write_feed(edit histories: Histories, name: Str, header: Str, feed: Feed, as_of: AsOf?) {
@@ -1037,16 +998,15 @@ fn check_against_model(loads: [Load]) {
     for load in loads {
       var command = "load part0 part1 --customers customers --products products"
       if load.as_of is some(as_of) { command.add(" --as-of {as_of.date}") }
-      var summary = model.write_load(load)
-      if summary is none {
+      var expected = model.write_load(load)
+      if expected is none {
         saved = read_file_bytes("dw/warehouse.bin")
         expect latefacts(command).exit_code == 1
         expect read_file_bytes("dw/warehouse.bin") == saved
-        summary = model.write_load(load.mended(model))
+        expected = model.write_load(load.mended(model))
       }
 
-      loaded = latefacts(command)
-      expect loaded.exit_code == 0 and loaded.stdout.lines().map(line => Text(line)) == summary
+      expect latefacts(command) == expected
       check_dimension("customers", model.customers, edit customers)
       check_dimension("products", model.products, edit products)
       expect rows("customer-history") == history_rows(model.customers, customers)
