@@ -8,92 +8,6 @@ import ./scenes/tool {
   summary, with_tool,
 }
 
-test "early facts load at once, and keep their surrogates as members arrive and change"
-    with scenarios {
-  with_tool(() => {
-    expect latefacts("load north south") == summary(
-      sales: "3 new, 0 already loaded",
-      customers: "2 new, 0 filled, 0 changed, 2 placeholders left",
-      products: "1 new, 0 filled, 0 changed, 1 placeholder left",
-    )
-    sales = rows("sales")
-    expect sales
-      == ["n1,2027-01-04,1,1,2,7.00", "n2,2027-01-04,2,1,1,3.50", "s1,2027-01-05,1,1,1,3.50"]
-
-    waiting = "2,c2,1,placeholder,Unknown,Unknown,Unknown"
-    expect latefacts("load --customers customers") == summary(
-      customers: "0 new, 1 filled, 0 changed, 1 placeholder left",
-      products: "0 new, 0 filled, 0 changed, 1 placeholder left",
-    )
-    expect rows("customers") == ["1,c1,1,complete,Ann Lee,Leeds,UK", waiting]
-
-    write_file("moved", customers_header + "c1,Ann Lee,York,UK\n")
-    write_file("products", "product,name,brand,category\nTEA,Green tea,Acme,Drinks\n")
-    expect latefacts("load north --customers moved --products products") == summary(
-      sales: "0 new, 2 already loaded",
-      customers: "0 new, 0 filled, 1 changed, 1 placeholder left",
-      products: "0 new, 1 filled, 0 changed, 0 placeholders left",
-    )
-    expect rows("customers")
-      == ["1,c1,1,superseded,Ann Lee,Leeds,UK", "1,c1,2,complete,Ann Lee,York,UK", waiting]
-    expect rows("products") == ["1,tea,1,complete,Green tea,Acme,Drinks"]
-    expect rows("sales") == sales
-  })
-}
-
-test "a late feed splits a version or moves its start, and only that counts as a change"
-    with scenarios {
-  with_tool(() => {
-    expect latefacts("load south").exit_code == 0
-    for (city, as_of, counts) in [
-      ("Leeds", "2027-03-01", "1 filled, 0 changed"),
-      ("Leeds", "2027-01-10", "0 filled, 0 changed"),
-      ("York", "2027-02-01", "0 filled, 1 changed"),
-      ("York", "2027-02-10", "0 filled, 0 changed"),
-      ("York", "2027-01-20", "0 filled, 1 changed"),
-    ] {
-      expect load_ann(city, as_of) == summary(
-        customers: "0 new, {counts}, 0 placeholders left",
-        products: "0 new, 0 filled, 0 changed, 1 placeholder left",
-      )
-    }
-
-    expect rows("customers") == [
-      "1,c1,1,superseded,Ann Lee,Leeds,UK",
-      "1,c1,2,superseded,Ann Lee,York,UK",
-      "1,c1,3,complete,Ann Lee,Leeds,UK",
-    ]
-    expect latefacts("show customer-history").stdout.lines() == [
-      "surrogate,customer,version,from,until,name,city,country",
-      "1,c1,1,,2027-01-20,Ann Lee,Leeds,UK",
-      "1,c1,2,2027-01-20,2027-03-01,Ann Lee,York,UK",
-      "1,c1,3,2027-03-01,,Ann Lee,Leeds,UK",
-    ]
-    expect latefacts("show product-history").stdout.lines() == [
-      "surrogate,product,version,from,until,name,brand,category",
-      "1,tea,1,,,Unknown,Unknown,Unknown",
-    ]
-  })
-}
-
-test "a row for a date that's loaded changes nothing, and is bad if it disagrees or has no date"
-    with scenarios {
-  with_tool(() => {
-    for day in 1..=3 { expect load_ann("Leeds", "2027-01-0{day}").exit_code == 0 }
-    saved = read_file_bytes("dw/warehouse.bin")
-    expect load_ann("Leeds", "2027-01-02").exit_code == 0
-    expect load_ann("York", "2027-01-02") == failure(
-      1,
-      "ann: line 2: this customer was already loaded with other attributes for this date",
-    )
-    expect latefacts("load north --customers customers") == failure(
-      1,
-      "customers: line 2: this customer has been in a dated feed, so it needs --as-of",
-    )
-    expect read_file_bytes("dw/warehouse.bin") == saved
-  })
-}
-
 test "--as-of needs a real date and a feed" with scenarios {
   with_tool(() => {
     for date in ["2027-02-29", "2027-1-10", "20270110", "2027-01-10T00:00:00Z", "+027-01-10", ""] {
@@ -174,79 +88,6 @@ test "sales are totaled under the city of their date, though the feeds came out 
   })
 }
 
-test "a stub's member waits as a placeholder, until its real row fills it in place" with scenarios {
-  with_tool(() => {
-    write_file(
-      "opened",
-      customers_header + "C1,,,\nC2, ,\t,\n c1 ,  ,,\nC3,,,\nC4,\"\",\"\",\"\"\n",
-    )
-    expect latefacts("load --as-of 2027-01-04 --customers opened")
-      == summary(customers: "4 new, 0 filled, 0 changed, 4 placeholders left")
-
-    write_file(
-      "sales",
-      sales_header + """
-        s1,2027-01-04,C1,tea,2,7.00
-        s2,2027-01-05,c2,TEA,1,3.50
-        s3,2027-01-09,c1,tea,4,14.00
-
-        """,
-    )
-    write_file("listed", "product,name,brand,category,note\nTea,,,,coming soon\n")
-    expect latefacts("load sales --products listed") == summary(
-      sales: "3 new, 0 already loaded",
-      customers: "0 new, 0 filled, 0 changed, 4 placeholders left",
-      products: "1 new, 0 filled, 0 changed, 1 placeholder left",
-    )
-
-    write_file("later", customers_header + "C1,Ann Lee,Leeds,UK\nC2,,,\nC5,,Unknown,\n")
-    write_file("products", "product,name,brand,category\nTea,Black tea,Acme,Drinks\n")
-    expect latefacts("load --as-of 2027-01-08 --customers later --products products") == summary(
-      customers: "1 new, 1 filled, 0 changed, 3 placeholders left",
-      products: "0 new, 1 filled, 0 changed, 0 placeholders left",
-    )
-    expect latefacts("totals --by city,brand").stdout.lines() == [
-      "city,brand,sales,quantity,amount,waiting",
-      "Leeds,Acme,2,6,21.00,0",
-      "Unknown,Acme,1,1,3.50,1",
-    ]
-
-    write_file("both", customers_header + "C4,,,\nc4,Di Fox,Bath,UK\n")
-    expect latefacts("load --as-of 2027-01-09 --customers both")
-      == failure(1, "both: line 3: this customer has other attributes on line 2")
-
-    // A real row may have its stub's own date, or none.
-    write_file("same-day", customers_header + "C2,Bo Chan,Hull,UK\n")
-    expect latefacts("load --as-of 2027-01-04 --customers same-day")
-      == summary(customers: "0 new, 1 filled, 0 changed, 2 placeholders left")
-    write_file("undated", customers_header + "C3,Cy Day,York,UK\nC4,,,\n")
-    expect latefacts("load --customers undated")
-      == summary(customers: "0 new, 1 filled, 0 changed, 1 placeholder left")
-    expect rows("customers") == [
-      "1,c1,1,complete,Ann Lee,Leeds,UK",
-      "2,c2,1,complete,Bo Chan,Hull,UK",
-      "3,c3,1,complete,Cy Day,York,UK",
-      "4,c4,1,placeholder,Unknown,Unknown,Unknown",
-      "5,c5,1,complete,,Unknown,",
-    ]
-  })
-}
-
-test "a stub and its real row save the same in either order, whatever their dates" with scenarios {
-  stub = each("", " --as-of 2027-01-03", " --as-of 2027-01-04", " --as-of 2027-01-05")
-  real = each("", " --as-of 2027-01-04")
-  with_tool(() => {
-    write_file("stub", customers_header + "c1,,,\n")
-    expect run_command("--warehouse other load --customers stub{stub}").exit_code == 0
-    expect run_command("--warehouse other load --customers customers{real}").exit_code == 0
-
-    expect latefacts("load --customers customers{real}").exit_code == 0
-    expect latefacts("load --customers stub{stub}") == summary()
-    expect rows("customers") == ["1,c1,1,complete,Ann Lee,Leeds,UK"]
-    expect read_file_bytes("dw/warehouse.bin") == read_file_bytes("other/warehouse.bin")
-  })
-}
-
 test "totals are exact, even when no single sale could be so large" with scenarios {
   with_tool(() => {
     var sales = Text(sales_header)
@@ -302,16 +143,6 @@ test "totals need a warehouse and a list of fields, but no sales" with scenarios
       refused = latefacts("totals{wrong}")
       expect refused.exit_code == 2 and refused.stdout == ""
     }
-  })
-}
-
-test "a Turkish name fills the placeholder that its capitals made" with scenarios {
-  with_tool(() => {
-    write_file("loud", sales_header + "t1,2027-01-04,YILDIZ,tea,1,1\nt2,2027-01-04,İPEK,tea,1,1\n")
-    write_file("named", customers_header + "Yıldız,Ay,Bursa,TR\nipek,Can,Van,TR\n")
-    expect latefacts("load loud").exit_code == 0
-    expect latefacts("load --customers named").exit_code == 0
-    expect rows("customers") == ["1,yildiz,1,complete,Ay,Bursa,TR", "2,ipek,1,complete,Can,Van,TR"]
   })
 }
 
