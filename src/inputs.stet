@@ -1,5 +1,6 @@
 // Reads the two kinds of CSV file that a load takes: partitions of sales, and dimension feeds.
 import csv
+import io
 import time
 import unicode
 import ./dimension { Dimension }
@@ -10,6 +11,24 @@ import ./timeline { Attributes, Day }
 import ./warehouse { Amount, Kind, SaleId }
 
 pub data BadRow { line: Int, problem: Text }
+
+// A file that's still arriving may stop inside its last cell, and only the missing line ending
+// shows that. It may also stop inside a letter, so this looks at the bytes before it takes them as
+// text.
+pub fn read_whole(file: Path) -> Text {
+  claim if succeeds { result.is_empty() or result.ends_with("\n") }
+  claim if succeeds {
+    any io.read(path, _) returned contents { path == file and contents == result.bytes }
+  }
+
+  contents = io.read(file)
+  if not contents.is_empty() and not contents.ends_with("\n") {
+    line = contents.count(byte => byte == '\n') + 1
+    fail BadRow { line, problem: "the last line has no line ending, so the file may be cut off" }
+  }
+
+  contents.into_text() else fail io.error(file, :not_utf8)
+}
 
 // A fact that still names its members by their natural keys.
 pub data Sale {

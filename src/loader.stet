@@ -1,7 +1,6 @@
 // Runs one load in memory. Workers race through the files on all cores, and ask the owner for
 // surrogates as they go.
 import cores
-import io
 import tasks
 import server/mailbox
 import ./dimension { Dimension, Surrogate }
@@ -160,7 +159,7 @@ fn run_workers(
 fn work_through(file: Input, loaded: Dimensions, batch_size: BatchSize) -> List<KeyedSale> {
   // The file is read to its end, as the kind of file that it was given as.
   claim if succeeds {
-    any read_whole(path) returned text {
+    any inputs.read_whole(path) returned text {
       match file {
         :partition(named) => path == named and keyed_sales(text) returned _
         :feed(kind, named, as_of) =>
@@ -182,35 +181,15 @@ fn work_through(file: Input, loaded: Dimensions, batch_size: BatchSize) -> List<
     if succeeds and replies_fit(dimensions) { have_all_arrived(dimensions) }
   }
 
-  text = read_whole(file.path())
   match file {
-    :partition(_) => keyed_sales(text, batch_size)
-    :feed(kind, _, as_of) => {
-      deliver_feed(text, kind, as_of, loaded.of(kind), batch_size)
+    :partition(path) => keyed_sales(inputs.read_whole(path), batch_size)
+    :feed(kind, path, as_of) => {
+      deliver_feed(inputs.read_whole(path), kind, as_of, loaded.of(kind), batch_size)
       []
     }
   } catch BadRow(row) {
     fail BadInput { file: file.path(), row }
   }
-}
-
-// A file that's still arriving may stop inside its last cell, and only the missing line ending
-// shows that. It may also stop inside a letter, so this looks at the bytes before it takes them as
-// text.
-fn read_whole(file: Path) -> Text {
-  claim if succeeds { result.is_empty() or result.ends_with("\n") }
-  claim if succeeds {
-    any io.read(path, _) returned contents { path == file and contents == result.bytes }
-  }
-
-  contents = io.read(file)
-  if not contents.is_empty() and not contents.ends_with("\n") {
-    line = contents.count(byte => byte == '\n') + 1
-    problem = "the last line has no line ending, so the file may be cut off"
-    fail BadInput { file, row: BadRow { line, problem } }
-  }
-
-  contents.into_text() else fail io.error(file, :not_utf8)
 }
 
 fn keyed_sales(text: Str, batch_size: BatchSize) -> List<KeyedSale> {
