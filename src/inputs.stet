@@ -10,7 +10,16 @@ import ./owner { Arrival }
 import ./timeline { Attributes, Day }
 import ./warehouse { Amount, Kind, SaleId }
 
+pub type Input = partition(Path) | feed(Kind, Path, as_of: Day?)
+
+pub fn Input.path(self) -> Path {
+  match self {
+    :partition(path) | :feed(_, path, _) => path
+  }
+}
+
 pub data BadRow { line: Int, problem: Text }
+pub data BadInput { file: Path, row: BadRow }
 
 // A file that's still arriving may stop inside its last cell, and only the missing line ending
 // shows that. It may also stop inside a letter, so this looks at the bytes before it takes them as

@@ -1,22 +1,16 @@
-// Runs one load in memory. Workers race through the files on all cores, and ask the owner for
-// surrogates as they go.
+// Runs one load in memory. It races a worker for each file against the owner, on all cores, and
+// then adds what they found to the warehouse.
 import cores
 import tasks
 import server/mailbox
-import ./dimension { Dimension, Surrogate }
-import ./inputs { BadRow, Sale }
-import ./owner { Arrival, Owner, Request }
-import ./timeline { Day }
-import ./warehouse { Dimensions, Fact, Kind, SaleId, Warehouse, keeps_all }
-
-// How many rows a worker sends to the owner in one request.
-pub type BatchSize = Size where it > 0
-
-pub type Input = partition(Path) | feed(Kind, Path, as_of: Day?)
-pub data BadInput { file: Path, row: BadRow }
-
-// A sale whose natural keys have been replaced by surrogates.
-data KeyedSale { line: Int, id: SaleId, fact: Fact }
+import ./dimension { Surrogate }
+import ./inputs { BadInput, BadRow, Input }
+import ./owner { Owner, Request }
+import ./warehouse { Dimensions, Kind, Warehouse, keeps_all }
+import ./worker {
+  BatchSize, KeyedSale, have_all_arrived, records, replies_fit, stands_for, were_all_read,
+  work_through,
+}
 
 // Returns how many sales were skipped because they'd been loaded already. After a failure, the
 // warehouse may hold part of the load, and mustn't be saved.
@@ -106,12 +100,6 @@ fn add_sales(edit warehouse: Warehouse, take sales: List<KeyedSale>, file: Input
   repeated_sales
 }
 
-fn Input.path(self) -> Path {
-  match self {
-    :partition(path) | :feed(_, path, _) => path
-  }
-}
-
 fn run_workers(
   dimensions: Dimensions,
   files: [Input],
@@ -154,102 +142,6 @@ fn run_workers(
   }
 }
 
-// Returns a partition's sales. A feed has none, and its members go straight to the owner, once
-// they've been checked against the dimensions as they were before this load.
-fn work_through(file: Input, loaded: Dimensions, batch_size: BatchSize) -> List<KeyedSale> {
-  // The file is read to its end, as the kind of file that it was given as.
-  claim if succeeds {
-    any inputs.read_whole(path) returned text {
-      match file {
-        :partition(named) => path == named and keyed_sales(text) returned _
-        :feed(kind, named, as_of) =>
-          path == named and inputs.read_feed(text, kind, as_of) returned _
-      }
-    }
-  }
-
-  claim if succeeds { inputs.Rows.next returned false }
-  claim if succeeds {
-    were_all_read(result) and result.size == inputs.Rows.sale.calls.size
-  }
-
-  claim every dimensions: Dimensions {
-    if succeeds and replies_fit(dimensions) { has_all_that_were_read(result, dimensions) }
-  }
-
-  claim every dimensions: Dimensions {
-    if succeeds and replies_fit(dimensions) { have_all_arrived(dimensions) }
-  }
-
-  match file {
-    :partition(path) => keyed_sales(inputs.read_whole(path), batch_size)
-    :feed(kind, path, as_of) => {
-      deliver_feed(inputs.read_whole(path), kind, as_of, loaded.of(kind), batch_size)
-      []
-    }
-  } catch BadRow(row) {
-    fail BadInput { file: file.path(), row }
-  }
-}
-
-fn keyed_sales(text: Str, batch_size: BatchSize) -> List<KeyedSale> {
-  claim if succeeds { inputs.Rows.next returned false }
-  claim if succeeds {
-    were_all_read(result) and result.size == inputs.Rows.sale.calls.size
-  }
-
-  claim every dimensions: Dimensions {
-    if succeeds and replies_fit(dimensions) { has_all_that_were_read(result, dimensions) }
-  }
-
-  var partition = inputs.Partition(text), sales = List<KeyedSale>()
-  loop {
-    batch = partition.next_batch(batch_size)
-    if batch.is_empty() { return sales }
-    sales.append(with_surrogates(batch))
-  }
-}
-
-fn with_surrogates(sales: [Sale]) -> List<KeyedSale> {
-  claim if succeeds {
-    result.size == sales.size and every at, sale in sales { result[at].id == sale.id }
-  }
-
-  claim every dimensions: Dimensions {
-    if succeeds and replies_fit(dimensions) {
-      every at, sale in sales { stands_for(result[at], sale, dimensions) }
-    }
-  }
-
-  customers = owner.look_up(:customer, sales.map(sale => sale.customer))
-  products = owner.look_up(:product, sales.map(sale => sale.product))
-  List.filled_by(sales.size, at => {
-    Sale { line, id, date, quantity, amount, .. } = sales[at]
-    fact = Fact { date, customer: customers[at], product: products[at], quantity, amount }
-    KeyedSale { line, id, fact }
-  })
-}
-
-fn deliver_feed(text: Str, kind: Kind, as_of: Day?, loaded: Dimension, batch_size: BatchSize) {
-  claim every dimensions: Dimensions {
-    if succeeds and replies_fit(dimensions) { have_all_arrived(dimensions) }
-  }
-
-  arrivals = inputs.read_feed(text, kind, as_of, loaded)
-  var delivered = 0
-  while delivered < arrivals.size {
-    invariant every dimensions: Dimensions {
-      if replies_fit(dimensions) {
-        every at in 0..delivered { has_arrived(dimensions, kind, arrivals[at]) }
-      }
-    }
-
-    end = min(delivered + batch_size, arrivals.size)
-    _ = owner.deliver(kind, copy arrivals[delivered..end])
-    delivered = end
-  }
-}
-
 // Whether a worker got a reply that the owner never gave to that request. A proof can't follow a
 // message from one task to another, so ruling this out is left to the tests of races.
 spec fn is_any_reply_misdelivered() -> Bool {
@@ -258,55 +150,8 @@ spec fn is_any_reply_misdelivered() -> Bool {
   }
 }
 
-// A worker never sees the dimensions, so its claims are about any that its replies are true of.
-spec fn replies_fit(dimensions: Dimensions) -> Bool {
-  every mailbox.call<Request, List<Surrogate>>(_, request, _) returned reply {
-    owner.is_true_of(dimensions, request, reply)
-  }
-}
-
 spec fn are_all_loaded(warehouse: Warehouse) -> Bool {
   every inputs.Rows.sale(_) returned sale {
     warehouse.sales.get(sale.id) is some(fact) and records(fact, sale, warehouse.dimensions)
   }
-}
-
-// Whether the fact is the row's, and its surrogates lead to the members that the row named.
-spec fn records(fact: Fact, sale: Sale, dimensions: Dimensions) -> Bool {
-  opaque
-
-  dimensions.customers.members.get(fact.customer - 1)?.key == sale.customer
-    and dimensions.products.members.get(fact.product - 1)?.key == sale.product
-    and fact.date == sale.date
-    and fact.quantity == sale.quantity
-    and fact.amount == sale.amount
-}
-
-spec fn stands_for(keyed: KeyedSale, sale: Sale, dimensions: Dimensions) -> Bool {
-  keyed.id == sale.id and keyed.line == sale.line and records(keyed.fact, sale, dimensions)
-}
-
-spec fn has_all_that_were_read(sales: [KeyedSale], dimensions: Dimensions) -> Bool {
-  every inputs.Rows.sale(_) returned sale {
-    any keyed in sales { stands_for(keyed, sale, dimensions) }
-  }
-}
-
-spec fn were_all_read(sales: [KeyedSale]) -> Bool {
-  every keyed in sales {
-    any inputs.Rows.sale(_) returned sale { sale.id == keyed.id }
-  }
-}
-
-spec fn have_all_arrived(dimensions: Dimensions) -> Bool {
-  every inputs.read_feed(_, kind, _, _) returned arrivals {
-    every arrival in arrivals { has_arrived(dimensions, kind, arrival) }
-  }
-}
-
-spec fn has_arrived(dimensions: Dimensions, kind: Kind, arrival: Arrival) -> Bool {
-  opaque
-
-  dimensions.of(kind).surrogates.get(arrival.key) is some(surrogate)
-    and owner.is_taken_in(arrival, dimensions.of(kind).members[surrogate - 1].history)
 }

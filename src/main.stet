@@ -6,7 +6,8 @@ import file_changes { Snapshot }
 import io
 import system
 import time
-import ./loader { BadInput, Input }
+import ./inputs { BadInput, Input }
+import ./loader
 import ./reports { Table }
 import ./saved_file
 import ./storage { Changed, Unreadable }

@@ -2,7 +2,8 @@ import crc
 import sim
 import system { FakeDisk }
 import tasks
-import ./loader { Input }
+import ./inputs { Input }
+import ./loader
 
 // Each sale's id is its customer's key and a number, so a wrong surrogate shows.
 fn disk_with_inputs() -> FakeDisk {

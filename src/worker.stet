@@ -1,0 +1,157 @@
+// What a worker does with one of a load's files. It reads the rows, and asks the owner for their
+// surrogates a batch at a time.
+import server/mailbox
+import ./dimension { Dimension, Surrogate }
+import ./inputs { BadInput, BadRow, Input, Sale }
+import ./owner { Arrival, Request }
+import ./timeline { Day }
+import ./warehouse { Dimensions, Fact, Kind, SaleId }
+
+// How many rows a worker sends to the owner in one request.
+pub type BatchSize = Size where it > 0
+
+// A sale whose natural keys have been replaced by surrogates.
+pub data KeyedSale { line: Int, id: SaleId, fact: Fact }
+
+// Returns a partition's sales. A feed has none, and its members go straight to the owner, once
+// they've been checked against the dimensions as they were before this load.
+pub fn work_through(file: Input, loaded: Dimensions, batch_size: BatchSize) -> List<KeyedSale> {
+  // The file is read to its end, as the kind of file that it was given as.
+  claim if succeeds {
+    any inputs.read_whole(path) returned text {
+      match file {
+        :partition(named) => path == named and keyed_sales(text) returned _
+        :feed(kind, named, as_of) =>
+          path == named and inputs.read_feed(text, kind, as_of) returned _
+      }
+    }
+  }
+
+  claim if succeeds { inputs.Rows.next returned false }
+  claim if succeeds {
+    were_all_read(result) and result.size == inputs.Rows.sale.calls.size
+  }
+
+  claim every dimensions: Dimensions {
+    if succeeds and replies_fit(dimensions) { has_all_that_were_read(result, dimensions) }
+  }
+
+  claim every dimensions: Dimensions {
+    if succeeds and replies_fit(dimensions) { have_all_arrived(dimensions) }
+  }
+
+  match file {
+    :partition(path) => keyed_sales(inputs.read_whole(path), batch_size)
+    :feed(kind, path, as_of) => {
+      deliver_feed(inputs.read_whole(path), kind, as_of, loaded.of(kind), batch_size)
+      []
+    }
+  } catch BadRow(row) {
+    fail BadInput { file: file.path(), row }
+  }
+}
+
+fn keyed_sales(text: Str, batch_size: BatchSize) -> List<KeyedSale> {
+  claim if succeeds { inputs.Rows.next returned false }
+  claim if succeeds {
+    were_all_read(result) and result.size == inputs.Rows.sale.calls.size
+  }
+
+  claim every dimensions: Dimensions {
+    if succeeds and replies_fit(dimensions) { has_all_that_were_read(result, dimensions) }
+  }
+
+  var partition = inputs.Partition(text), sales = List<KeyedSale>()
+  loop {
+    batch = partition.next_batch(batch_size)
+    if batch.is_empty() { return sales }
+    sales.append(with_surrogates(batch))
+  }
+}
+
+fn with_surrogates(sales: [Sale]) -> List<KeyedSale> {
+  claim if succeeds {
+    result.size == sales.size and every at, sale in sales { result[at].id == sale.id }
+  }
+
+  claim every dimensions: Dimensions {
+    if succeeds and replies_fit(dimensions) {
+      every at, sale in sales { stands_for(result[at], sale, dimensions) }
+    }
+  }
+
+  customers = owner.look_up(:customer, sales.map(sale => sale.customer))
+  products = owner.look_up(:product, sales.map(sale => sale.product))
+  List.filled_by(sales.size, at => {
+    Sale { line, id, date, quantity, amount, .. } = sales[at]
+    fact = Fact { date, customer: customers[at], product: products[at], quantity, amount }
+    KeyedSale { line, id, fact }
+  })
+}
+
+fn deliver_feed(text: Str, kind: Kind, as_of: Day?, loaded: Dimension, batch_size: BatchSize) {
+  claim every dimensions: Dimensions {
+    if succeeds and replies_fit(dimensions) { have_all_arrived(dimensions) }
+  }
+
+  arrivals = inputs.read_feed(text, kind, as_of, loaded)
+  var delivered = 0
+  while delivered < arrivals.size {
+    invariant every dimensions: Dimensions {
+      if replies_fit(dimensions) {
+        every at in 0..delivered { has_arrived(dimensions, kind, arrivals[at]) }
+      }
+    }
+
+    end = min(delivered + batch_size, arrivals.size)
+    _ = owner.deliver(kind, copy arrivals[delivered..end])
+    delivered = end
+  }
+}
+
+// A worker never sees the dimensions, so its claims are about any that its replies are true of.
+pub spec fn replies_fit(dimensions: Dimensions) -> Bool {
+  every mailbox.call<Request, List<Surrogate>>(_, request, _) returned reply {
+    owner.is_true_of(dimensions, request, reply)
+  }
+}
+
+// Whether the fact is the row's, and its surrogates lead to the members that the row named.
+pub spec fn records(fact: Fact, sale: Sale, dimensions: Dimensions) -> Bool {
+  opaque
+
+  dimensions.customers.members.get(fact.customer - 1)?.key == sale.customer
+    and dimensions.products.members.get(fact.product - 1)?.key == sale.product
+    and fact.date == sale.date
+    and fact.quantity == sale.quantity
+    and fact.amount == sale.amount
+}
+
+pub spec fn stands_for(keyed: KeyedSale, sale: Sale, dimensions: Dimensions) -> Bool {
+  keyed.id == sale.id and keyed.line == sale.line and records(keyed.fact, sale, dimensions)
+}
+
+spec fn has_all_that_were_read(sales: [KeyedSale], dimensions: Dimensions) -> Bool {
+  every inputs.Rows.sale(_) returned sale {
+    any keyed in sales { stands_for(keyed, sale, dimensions) }
+  }
+}
+
+pub spec fn were_all_read(sales: [KeyedSale]) -> Bool {
+  every keyed in sales {
+    any inputs.Rows.sale(_) returned sale { sale.id == keyed.id }
+  }
+}
+
+pub spec fn have_all_arrived(dimensions: Dimensions) -> Bool {
+  every inputs.read_feed(_, kind, _, _) returned arrivals {
+    every arrival in arrivals { has_arrived(dimensions, kind, arrival) }
+  }
+}
+
+spec fn has_arrived(dimensions: Dimensions, kind: Kind, arrival: Arrival) -> Bool {
+  opaque
+
+  dimensions.of(kind).surrogates.get(arrival.key) is some(surrogate)
+    and owner.is_taken_in(arrival, dimensions.of(kind).members[surrogate - 1].history)
+}
