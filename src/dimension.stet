@@ -1,6 +1,6 @@
 // A dimension's members, and the rules for their surrogates and placeholders.
 import bytes { Bytes }
-import ./history { History, Refusal, is_after_arrival, keeps_history }
+import ./history { History, Refusal, is_after_apply, keeps_history }
 import ./natural_key { NaturalKey }
 import ./timeline { Attributes, Day }
 
@@ -92,8 +92,8 @@ pub fn Dimension.refusal(self, key: NaturalKey, attributes: Attributes, as_of: D
   @members[known - 1].history.refusal(attributes, as_of)
 }
 
-// Takes in a real member from the dimension's feed, and returns its surrogate.
-pub fn Dimension.receive(
+// Applies a real row from the dimension's feed, and returns its member's surrogate.
+pub fn Dimension.apply(
   edit self,
   key: NaturalKey,
   attributes: Attributes,
@@ -103,7 +103,7 @@ pub fn Dimension.receive(
   claim @surrogates.get(key) == result
   claim @members[result - 1].history.is_complete()
   claim every at, was in old @members { at == result - 1 or @members[at] == was }
-  claim is_after_arrival(@history_of(key), (old self).history_of(key), attributes, as_of)
+  claim is_after_apply(@history_of(key), (old self).history_of(key), attributes, as_of)
   claim if (old @surrogates).get(key) is some(known) {
     result == known and @members.size == (old @members).size
   } else {
@@ -111,7 +111,7 @@ pub fn Dimension.receive(
   }
 
   surrogate = @look_up(key)
-  @members[surrogate - 1].history.receive(attributes, as_of)
+  @members[surrogate - 1].history.apply(attributes, as_of)
   surrogate
 }
 
@@ -148,7 +148,7 @@ pub spec fn is_renormalised(now: Dimension, was: Dimension) -> Bool {
     }
 }
 
-// A load may look up any keys, but each member arrives at most once.
+// A load may look up any keys, but applies at most one real row to each member.
 pub spec fn is_after_one_load(now: Dimension, was: Dimension) -> Bool {
   now.defaults == was.defaults
     and now.members.size >= was.members.size

@@ -19,31 +19,31 @@ test "an unknown key gets one placeholder, with the default attributes" {
 test "a late member fills its placeholder in place" {
   var customers = Dimension(["Unknown"])
   _ = customers.look_up(ann)
-  expect customers.receive(bo, ["Oslo"]) == 2
-  expect customers.receive(ann, ["Leeds"]) == 1
+  expect customers.apply(bo, ["Oslo"]) == 2
+  expect customers.apply(ann, ["Leeds"]) == 1
   expect customers.members == [complete(ann, "Leeds"), complete(bo, "Oslo")]
 }
 
 test "only a change to a complete member opens a version" {
   var customers = Dimension(["Unknown"])
-  for city in ["Leeds", "Leeds", "York", "Leeds"] { expect customers.receive(ann, [city]) == 1 }
+  for city in ["Leeds", "Leeds", "York", "Leeds"] { expect customers.apply(ann, [city]) == 1 }
   expect customers.members == [complete(ann, "Leeds", earlier: [["Leeds"], ["York"]])]
 }
 
 test "a real member whose attributes are the defaults isn't a placeholder" {
   var customers = Dimension(["Unknown"])
   _ = customers.look_up(ann)
-  _ = customers.receive(ann, ["Unknown"])
+  _ = customers.apply(ann, ["Unknown"])
   expect customers.members == [complete(ann, "Unknown")]
 
-  _ = customers.receive(ann, ["York"])
+  _ = customers.apply(ann, ["York"])
   expect customers.members == [complete(ann, "York", earlier: [["Unknown"]])]
 }
 
 test "a dated feed fills a placeholder in place, and binds only the members that it lists" {
   var customers = Dimension(["Unknown"])
   _ = customers.look_up(ann)
-  expect customers.receive(ann, ["Leeds"], as_of: 5) == 1
+  expect customers.apply(ann, ["Leeds"], as_of: 5) == 1
   expect customers.members[0].history.is_complete()
   expect customers.members[0].history.versions(customers.defaults) == [["Leeds"]]
   expect customers.refusal(ann, ["York"], 5) == :disagrees
@@ -51,11 +51,11 @@ test "a dated feed fills a placeholder in place, and binds only the members that
   expect customers.refusal(bo, ["York"], each(5, none)) is none
 }
 
-// Ann is the only member, and has arrived once for each city. With no city, she's a placeholder.
+// Ann is the only member, and has had a row for each city. With no city, she's a placeholder.
 fn ann_in(cities: Str) -> Dimension {
   var customers = Dimension(["Unknown"])
   _ = customers.look_up(ann)
-  for city in cities.words() { _ = customers.receive(ann, [Text(city)]) }
+  for city in cities.words() { _ = customers.apply(ann, [Text(city)]) }
   customers
 }
 

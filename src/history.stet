@@ -13,7 +13,7 @@ pub fn History.is_complete(self) -> Bool { not @undated.is_empty() or not @dated
 
 pub type Refusal = needs_date | disagrees
 
-// Returns why a feed's row is bad for this member, or none if it can be taken in.
+// Returns why a real row is bad for this member, or none if it can be applied.
 pub fn History.refusal(self, attributes: Attributes, as_of: Day?) -> Refusal? {
   claim (result == :needs_date) == (as_of is none and not @dated.is_empty())
   claim (result == :disagrees)
@@ -27,10 +27,10 @@ pub fn History.refusal(self, attributes: Attributes, as_of: Day?) -> Refusal? {
   }
 }
 
-// Takes in a feed's row.
-pub fn History.receive(edit self, attributes: Attributes, as_of: Day?) {
+// Applies a feed's real row.
+pub fn History.apply(edit self, attributes: Attributes, as_of: Day?) {
   proved require @refusal(attributes, as_of) is none
-  claim is_after_arrival(self, old self, attributes, as_of)
+  claim is_after_apply(self, old self, attributes, as_of)
 
   if as_of is some(day) {
     @dated.record(day, attributes)
@@ -39,7 +39,7 @@ pub fn History.receive(edit self, attributes: Attributes, as_of: Day?) {
   }
 }
 
-pub spec fn is_after_arrival(
+pub spec fn is_after_apply(
   now: History,
   was: History,
   attributes: Attributes,
@@ -138,7 +138,7 @@ pub spec fn keeps_history(was: History, now: History) -> Bool {
     and (was.is_complete() or now.undated.size + now.dated.runs.size <= 1)
 }
 
-// In one load, a member arrives at most once, and from a dated feed or an undated one.
+// One load applies at most one real row to a member, from a dated feed or an undated one.
 pub spec fn is_after_one_load(now: History, was: History) -> Bool {
   keeps_history(was, now)
     and if now.dated.is_empty() {

@@ -1,13 +1,13 @@
 const defaults: Attributes = ["Unknown"]
 
-// Takes in rows such as "Leeds", which is undated, and "York@5", which is as of day 5.
+// Applies rows such as "Leeds", which is undated, and "York@5", which is as of day 5.
 fn history_of(rows: Str) -> History {
   var history = History {}
   for row in rows.words() {
     (city, day) = row.cut('@')
     as_of = Day.of(day?.to_int() else Int.max_value())
     if history.refusal([Text(city)], as_of) is some(refusal) { fail refusal }
-    history.receive([Text(city)], as_of)
+    history.apply([Text(city)], as_of)
   }
 
   history

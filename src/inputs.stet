@@ -6,7 +6,7 @@ import unicode
 import ./dimension { Dimension }
 import ./history { Refusal }
 import ./natural_key { NaturalKey }
-import ./owner { Arrival }
+import ./owner { FeedRow }
 import ./timeline { Attributes, Day }
 import ./warehouse { Amount, Kind, SaleId }
 
@@ -101,33 +101,35 @@ fn Rows.sale(self) -> Sale {
 // Returns each member that a feed lists, once. A feed says what its members are at one time, so if
 // two rows disagree about one, there's no telling which is right. Nor may a real row clash with
 // `loaded`.
-pub fn read_feed(text: Str, kind: Kind, as_of: Day?, loaded: Dimension) -> List<Arrival> {
+pub fn read_feed(text: Str, kind: Kind, as_of: Day?, loaded: Dimension) -> List<FeedRow> {
   claim if succeeds {
-    every arrival in result {
-      arrival.as_of == as_of
-        and if arrival.attributes is some(real) { loaded.refusal(arrival.key, real, as_of) is none }
+    every feed_row in result {
+      feed_row.as_of == as_of
+        and if feed_row.attributes is some(real) {
+          loaded.refusal(feed_row.key, real, as_of) is none
+        }
     }
   }
 
   // No row that's all blank is passed on as a real one.
   claim if succeeds {
-    every arrival in result {
-      if arrival.attributes is some(real) { real.any(cell => not natural_key.is_blank(cell)) }
+    every feed_row in result {
+      if feed_row.attributes is some(real) { real.any(cell => not natural_key.is_blank(cell)) }
     }
   }
 
   claim if succeeds { owner.has_each_key_once(result) }
   claim if succeeds {
-    every Rows.key(_, _) returned key { result.any(arrival => arrival.key == key) }
+    every Rows.key(_, _) returned key { result.any(feed_row => feed_row.key == key) }
   }
 
   // Each row's member is passed on with that row's attributes, so a real row isn't lost to a stub.
   claim if succeeds { Rows.attributes.calls.size == Rows.key.calls.size }
   claim if succeeds {
     every Rows.attributes(row, _) returned attributes {
-      result.any(arrival => {
-        natural_key.normalise(row.cell(kind.name)) == arrival.key
-          and arrival.attributes == attributes
+      result.any(feed_row => {
+        natural_key.normalise(row.cell(kind.name)) == feed_row.key
+          and feed_row.attributes == attributes
       })
     }
   }
@@ -141,10 +143,10 @@ pub fn read_feed(text: Str, kind: Kind, as_of: Day?, loaded: Dimension) -> List<
   columns = warehouse.attribute_columns(kind)
   header = [Text(kind.name)] + columns
   var rows = Rows(text, header)
-  var arrivals = List<Arrival>(), first_rows = Map<NaturalKey, FirstRow>()
+  var feed_rows = List<FeedRow>(), first_rows = Map<NaturalKey, FirstRow>()
   while rows.next() {
-    invariant every at, arrival in arrivals { first_rows.get(arrival.key)?.arrival == at }
-    invariant every key, first in first_rows { arrivals.get(first.arrival)?.key == key }
+    invariant every at, feed_row in feed_rows { first_rows.get(feed_row.key)?.feed_row == at }
+    invariant every key, first in first_rows { feed_rows.get(first.feed_row)?.key == key }
     invariant every Rows.key(_, _) returned key { first_rows.has(key) }
 
     if rows.is_header(header) {
@@ -154,7 +156,7 @@ pub fn read_feed(text: Str, kind: Kind, as_of: Day?, loaded: Dimension) -> List<
     key = rows.key(kind)
     attributes = rows.attributes(columns)
     if first_rows.get(key) is some(first) {
-      if arrivals[first.arrival].attributes == attributes { continue }
+      if feed_rows[first.feed_row].attributes == attributes { continue }
       fail rows.bad("this {kind.name} has other attributes on line {first.line}")
     }
 
@@ -162,11 +164,11 @@ pub fn read_feed(text: Str, kind: Kind, as_of: Day?, loaded: Dimension) -> List<
       fail rows.bad("this {kind.name} {problem_of(refusal)}")
     }
 
-    first_rows[key] = FirstRow { line: rows.reader.line, arrival: arrivals.size }
-    arrivals.push(Arrival { key, attributes, as_of })
+    first_rows[key] = FirstRow { line: rows.reader.line, feed_row: feed_rows.size }
+    feed_rows.push(FeedRow { key, attributes, as_of })
   }
 
-  arrivals
+  feed_rows
 }
 
 table problem_of(refusal: Refusal) -> Str {
@@ -174,7 +176,7 @@ table problem_of(refusal: Refusal) -> Str {
   :disagrees  => "was already loaded with other attributes for this date"
 }
 
-data FirstRow { line: Int, arrival: Size }
+data FirstRow { line: Int, feed_row: Size }
 
 // The rows of a CSV file whose header names each needed column once. It keeps the names itself,
 // because `csv.named_reader` also refuses a repeated name among the columns that are ignored.

@@ -50,12 +50,12 @@ test "batches hold every sale once, in order" {
   expect all.flat_map(batch => batch.map(sale => "{sale.id}")) == List.filled_by(count, n => "{n}")
 }
 
-fn first_feed(text: Str, kind: Kind) -> List<Arrival> { read_feed(text, kind, none, Dimension([])) }
+fn first_feed(text: Str, kind: Kind) -> List<FeedRow> { read_feed(text, kind, none, Dimension([])) }
 
 test "a feed may repeat a member, but not disagree with itself" {
   feed = "customer,name,city,country\nC1,Ann,Leeds,\n c1,Ann,Leeds,\n"
   expect first_feed(feed, :customer)
-    == [Arrival { key: NaturalKey("c1"), attributes: ["Ann", "Leeds", ""] }]
+    == [FeedRow { key: NaturalKey("c1"), attributes: ["Ann", "Leeds", ""] }]
   expect first_feed(feed + "C1,Ann,York,\n", :customer) fails BadRow {
     line: 4,
     problem: "this customer has other attributes on line 2",
@@ -71,11 +71,9 @@ const feed_header = "customer,name,city,country,note\n"
 
 // Returns what's read from a feed with these rows, or what's wrong with it.
 fn read_members(rows: Str) -> Text {
-  arrivals = first_feed(feed_header + rows, :customer) catch e {
-    return "line {e.line}: {e.problem}"
-  }
+  feed = first_feed(feed_header + rows, :customer) catch e { return "line {e.line}: {e.problem}" }
 
-  arrivals.map(arrival => "{arrival.key} {arrival.attributes?.join("|") else "stub"}").join(", ")
+  feed.map(row => "{row.key} {row.attributes?.join("|") else "stub"}").join(", ")
 }
 
 test read_members {
@@ -156,7 +154,7 @@ test "no extra columns change what's read, unless they make the row a header" (
     expect first_feed(feed, :customer) fails BadRow { line: 2, .. }
   } else {
     expect first_feed(feed, :customer)
-      == [Arrival { key: NaturalKey("c1"), attributes: ["Ann", "Leeds", "UK"] }]
+      == [FeedRow { key: NaturalKey("c1"), attributes: ["Ann", "Leeds", "UK"] }]
   }
 }
 

@@ -112,9 +112,7 @@ fn relay(request: Request) -> List<Surrogate> {
   reply = mailbox.call(Tap, request) catch e { panic("the tap answers every call: {e}") }
   match request {
     :look_up(kind, keys) => for at, key in keys { Sightings.add(kind, key, reply[at]) }
-    :deliver(kind, arrivals) => for at, arrival in arrivals {
-      Sightings.add(kind, arrival.key, reply[at])
-    }
+    :apply(kind, rows) => for at, row in rows { Sightings.add(kind, row.key, reply[at]) }
   }
 
   reply

@@ -2,17 +2,17 @@
 // workers that meet a new key at the same moment can't both make a placeholder for it.
 import server/mailbox
 import ./dimension { Dimension, Member, Surrogate, is_after_one_load }
-import ./history { History, is_after_arrival }
+import ./history { History, is_after_apply }
 import ./natural_key { NaturalKey }
 import ./timeline { Attributes, Day }
 import ./warehouse { Dimensions, Kind }
 
-// A member that a dimension's feed lists. A stub has no attributes, and only names its member, as a
-// sale does. `as_of` is the feed's date, if it has one.
-pub data Arrival { key: NaturalKey, attributes: Attributes?, as_of: Day? = none }
+// A row of a dimension's feed. A stub has no attributes, and only names its member, as a sale does.
+// `as_of` is the feed's date, if it has one.
+pub data FeedRow { key: NaturalKey, attributes: Attributes?, as_of: Day? = none }
 
 // Requests come in batches, since a call to another core costs far more than a lookup.
-pub type Request = look_up(Kind, List<NaturalKey>) | deliver(Kind, List<Arrival>)
+pub type Request = look_up(Kind, List<NaturalKey>) | apply(Kind, List<FeedRow>)
 
 // A reply has the surrogate of each item in the request.
 pub locked port Owner = mailbox.Mailbox<Request, List<Surrogate>>
@@ -46,15 +46,15 @@ fn answer(edit dimensions: Dimensions, request: Request) -> List<Surrogate> {
     match request {
       :look_up(named, keys) if named == kind =>
         only_adds_placeholders((old dimensions).of(kind), dimensions.of(kind), keys)
-      :deliver(named, arrivals) if named == kind =>
-        takes_in((old dimensions).of(kind), dimensions.of(kind), arrivals)
+      :apply(named, rows) if named == kind =>
+        takes_in((old dimensions).of(kind), dimensions.of(kind), rows)
       else => identical(dimensions.of(kind), (old dimensions).of(kind))
     }
   }
 
   match request {
     :look_up(kind, keys) => look_up_all(edit dimensions.of(kind), keys)
-    :deliver(kind, arrivals) => receive_all(edit dimensions.of(kind), arrivals)
+    :apply(kind, rows) => apply_all(edit dimensions.of(kind), rows)
   }
 }
 
@@ -67,25 +67,25 @@ fn look_up_all(edit members: Dimension, keys: [NaturalKey]) -> List<Surrogate> {
   surrogates
 }
 
-fn receive_all(edit members: Dimension, arrivals: [Arrival]) -> List<Surrogate> {
-  claim have_arrived(members, arrivals, result)
-  claim takes_in(old members, members, arrivals)
+fn apply_all(edit members: Dimension, rows: [FeedRow]) -> List<Surrogate> {
+  claim have_arrived(members, rows, result)
+  claim takes_in(old members, members, rows)
 
   // Without a real row, no member gains a version, becomes complete or goes back to waiting.
   claim every key: NaturalKey {
     members.history_of(key) == (old members).history_of(key)
-      or arrivals.any(arrival => arrival.key == key and arrival.attributes is not none)
+      or rows.any(row => row.key == key and row.attributes is not none)
   }
 
   var surrogates = List<Surrogate>()
-  for done, arrival in arrivals {
+  for done, row in rows {
     // Stating this makes the proof quicker and steadier.
-    invariant takes_in(old members, members, arrivals[..done])
+    invariant takes_in(old members, members, rows[..done])
 
-    surrogates.push(match arrival.attributes {
-      none => members.look_up(arrival.key)
+    surrogates.push(match row.attributes {
+      none => members.look_up(row.key)
       // allow(slow-guard): checking that it isn't refused is a binary search of one member's runs.
-      some(real) => members.receive(arrival.key, real, arrival.as_of)
+      some(real) => members.apply(row.key, real, row.as_of)
     })
   }
 
@@ -97,18 +97,18 @@ pub fn look_up(kind: Kind, take keys: List<NaturalKey>) -> List<Surrogate> {
   mailbox.call(Owner, :look_up(kind, keys))
 }
 
-// Hands over a feed's members, and returns their surrogates. None may be one that its dimension
-// refuses.
-pub fn deliver(kind: Kind, take arrivals: List<Arrival>) -> List<Surrogate> {
-  mailbox.call(Owner, :deliver(kind, arrivals))
+// Applies a feed's rows, and returns their members' surrogates. No row may be one that its
+// dimension refuses.
+pub fn apply(kind: Kind, take rows: List<FeedRow>) -> List<Surrogate> {
+  mailbox.call(Owner, :apply(kind, rows))
 }
 
 // Whether the reply has the surrogate that these dimensions have for each item in the request, and
-// each member that it delivered has been taken in.
+// each row in it has been applied.
 pub spec fn is_true_of(dimensions: Dimensions, request: Request, reply: [Surrogate]) -> Bool {
   match request {
     :look_up(kind, keys) => are_surrogates_of(dimensions.of(kind), keys, reply)
-    :deliver(kind, arrivals) => have_arrived(dimensions.of(kind), arrivals, reply)
+    :apply(kind, rows) => have_arrived(dimensions.of(kind), rows, reply)
   }
 }
 
@@ -117,17 +117,17 @@ spec fn are_surrogates_of(members: Dimension, keys: [NaturalKey], surrogates: [S
     and every at, key in keys { members.surrogates.get(key) == surrogates[at] }
 }
 
-spec fn have_arrived(dimension: Dimension, arrivals: [Arrival], surrogates: [Surrogate]) -> Bool {
-  surrogates.size == arrivals.size and every at, arrival in arrivals {
-    dimension.surrogates.get(arrival.key) == surrogates[at]
-      and is_taken_in(arrival, dimension.members[surrogates[at] - 1].history)
+spec fn have_arrived(dimension: Dimension, rows: [FeedRow], surrogates: [Surrogate]) -> Bool {
+  surrogates.size == rows.size and every at, row in rows {
+    dimension.surrogates.get(row.key) == surrogates[at]
+      and is_taken_in(row, dimension.members[surrogates[at] - 1].history)
   }
 }
 
 // A real row's member is complete, and if its feed was dated, has those attributes on that date.
-pub spec fn is_taken_in(arrival: Arrival, history: History) -> Bool {
-  if arrival.attributes is some(real) {
-    history.is_complete() and if arrival.as_of is some(day) { history.dated.says(day, real) }
+pub spec fn is_taken_in(row: FeedRow, history: History) -> Bool {
+  if row.attributes is some(real) {
+    history.is_complete() and if row.as_of is some(day) { history.dated.says(day, real) }
   }
 }
 
@@ -137,42 +137,37 @@ spec fn only_adds_placeholders(was: Dimension, now: Dimension, keys: [NaturalKey
   }
 }
 
-// Only the delivered members change or are added. If none is there twice, each has the attributes
+// Only the rows' members change or are added. If none is there twice, each has the attributes
 // that it came with, and any placeholder of theirs was filled in place. A stub's is as it was.
-spec fn takes_in(was: Dimension, now: Dimension, arrivals: [Arrival]) -> Bool {
+spec fn takes_in(was: Dimension, now: Dimension, rows: [FeedRow]) -> Bool {
   now.members.size >= was.members.size
     and every at, member in now.members {
       was.members.get(at) == member
-        or arrivals.any(arrival => arrival.key == member.key and accounts_for(arrival, was, member))
+        or rows.any(row => row.key == member.key and accounts_for(row, was, member))
     }
-    and if has_each_key_once(arrivals) {
-      is_after_one_load(now, was) and every arrival in arrivals { has_arrival(was, now, arrival) }
+    and if has_each_key_once(rows) {
+      is_after_one_load(now, was) and every row in rows { has_arrival(was, now, row) }
     }
 }
 
 // A real row leaves its member complete, and a stub can only add a placeholder for a new key.
-spec fn accounts_for(arrival: Arrival, was: Dimension, member: Member) -> Bool {
-  if arrival.attributes is none {
+spec fn accounts_for(row: FeedRow, was: Dimension, member: Member) -> Bool {
+  if row.attributes is none {
     not was.surrogates.has(member.key) and member.history == History {}
   } else {
     member.history.is_complete()
   }
 }
 
-pub spec fn has_each_key_once(arrivals: [Arrival]) -> Bool {
-  every b in 0..arrivals.size {
-    every a in 0..b { arrivals[a].key != arrivals[b].key }
+pub spec fn has_each_key_once(rows: [FeedRow]) -> Bool {
+  every b in 0..rows.size {
+    every a in 0..b { rows[a].key != rows[b].key }
   }
 }
 
-spec fn has_arrival(was: Dimension, now: Dimension, arrival: Arrival) -> Bool {
-  now.surrogates.has(arrival.key) and match arrival.attributes {
-    none => now.history_of(arrival.key) == was.history_of(arrival.key)
-    some(real) => is_after_arrival(
-      now.history_of(arrival.key),
-      was.history_of(arrival.key),
-      real,
-      arrival.as_of,
-    )
+spec fn has_arrival(was: Dimension, now: Dimension, row: FeedRow) -> Bool {
+  now.surrogates.has(row.key) and match row.attributes {
+    none => now.history_of(row.key) == was.history_of(row.key)
+    some(real) => is_after_apply(now.history_of(row.key), was.history_of(row.key), real, row.as_of)
   }
 }

@@ -5,8 +5,8 @@ import tasks
 type Name = ann | bo | cy
 type City = leeds | york
 
-// A delivery with no city is a stub.
-type Step = look_up(Kind, Name, Name) | deliver(Kind, Name, City?)
+// A row with no city is a stub.
+type Step = look_up(Kind, Name, Name) | apply(Kind, Name, City?)
 type Steps = List<Step> where it.size <= 4
 
 const pace = Timing { gaps: [0s, 0s, 1ms, 5ms] }
@@ -16,9 +16,9 @@ fn key_of(name: Name) -> NaturalKey { NaturalKey(Text(name.name)) }
 fn send(step: Step) -> List<Surrogate> {
   match step {
     :look_up(kind, a, b) => look_up(kind, [key_of(a), key_of(b)])
-    :deliver(kind, name, none) => deliver(kind, [Arrival { key: key_of(name), attributes: none }])
-    :deliver(kind, name, some(city)) =>
-      deliver(kind, [Arrival { key: key_of(name), attributes: [Text(city.name)] }])
+    :apply(kind, name, none) => apply(kind, [FeedRow { key: key_of(name), attributes: none }])
+    :apply(kind, name, some(city)) =>
+      apply(kind, [FeedRow { key: key_of(name), attributes: [Text(city.name)] }])
   } catch e {
     panic("the owner answers every call: {e}")
   }
@@ -53,23 +53,23 @@ fn fits(edit seen: List<(Kind, Name)>, call: Call<Step, List<Surrogate>>) -> Boo
       number_in_model(edit seen, kind, a),
       number_in_model(edit seen, kind, b),
     ]
-    :deliver(kind, name, _) => [number_in_model(edit seen, kind, name)]
+    :apply(kind, name, _) => [number_in_model(edit seen, kind, name)]
   }
 
   call.result is some(surrogates) and surrogates.map(surrogate => Int(surrogate)) == expected
 }
 
-test "racing lookups and deliveries match some sequential order" (a: Steps, b: Steps, c: Steps) {
+test "racing lookups and feeds' rows match some sequential order" (a: Steps, b: Steps, c: Steps) {
   (calls, _) = race([a, b, c])
   expect calls.size == a.size + b.size + c.size and calls.all(call => call.result is not none)
   expect concurrency_check.find_violation(List<(Kind, Name)>(), calls, fits) is none
 }
 
-test "in any order, two lookups and a delivery of one key leave one complete member" {
+test "in any order, two lookups and a real row of one key leave one complete member" {
   (calls, dimensions) = simulate(only: [], () => race([
     [:look_up(:customer, :ann, :bo)],
     [:look_up(:customer, :bo, :ann)],
-    [:deliver(:customer, :ann, :york)],
+    [:apply(:customer, :ann, :york)],
   ]))
   expect calls.all(call => call.result is not none)
   expect concurrency_check.find_violation(List<(Kind, Name)>(), calls, fits) is none
@@ -80,9 +80,9 @@ test "in any order, two lookups and a delivery of one key leave one complete mem
 
 test "in any order, a stub and a real row of one key leave one version, and a lone stub none" {
   (calls, dimensions) = simulate(only: [], () => race([
-    [:deliver(:customer, :ann, none), :deliver(:customer, :bo, none)],
+    [:apply(:customer, :ann, none), :apply(:customer, :bo, none)],
     [:look_up(:customer, :bo, :ann)],
-    [:deliver(:customer, :ann, :york)],
+    [:apply(:customer, :ann, :york)],
   ]))
   expect calls.all(call => call.result is not none)
   expect concurrency_check.find_violation(List<(Kind, Name)>(), calls, fits) is none

@@ -10,10 +10,10 @@ fn printed(warehouse: Warehouse, table: Table) -> Text {
 
 test "tables have a row for each version and each sale" {
   var dimensions = Dimensions(), loaded = Warehouse()
-  customer = dimensions.customers.receive(NaturalKey("c1"), ["Lee, Ann", "Leeds", "UK"])
+  customer = dimensions.customers.apply(NaturalKey("c1"), ["Lee, Ann", "Leeds", "UK"])
   loaded.update_dimensions(dimensions)
-  _ = dimensions.customers.receive(NaturalKey("c1"), ["Lee, Ann", "York", "UK"])
-  _ = dimensions.products.receive(NaturalKey("tea"), ["Tea", "Acme", "Drinks"])
+  _ = dimensions.customers.apply(NaturalKey("c1"), ["Lee, Ann", "York", "UK"])
+  _ = dimensions.products.apply(NaturalKey("tea"), ["Tea", "Acme", "Drinks"])
   product = dimensions.products.look_up(NaturalKey("jam"))
   date = time.Date.of(2027, 1, 4) else panic("that's a date")
   loaded.update_dimensions(dimensions)
@@ -38,10 +38,10 @@ test "tables have a row for each version and each sale" {
 test "a summary tells a fill from a change" {
   var was = Dimension(["Unknown"])
   for key in ["a", "b", "c"] { _ = was.look_up(NaturalKey(Text(key))) }
-  _ = was.receive(NaturalKey("d"), ["Leeds"])
+  _ = was.apply(NaturalKey("d"), ["Leeds"])
 
   var now = copy was
-  for key in ["a", "b", "d", "e", "f", "g"] { _ = now.receive(NaturalKey(Text(key)), ["York"]) }
+  for key in ["a", "b", "d", "e", "f", "g"] { _ = now.apply(NaturalKey(Text(key)), ["York"]) }
   expect describe_changes(was, now) == "3 new, 2 filled, 1 changed, 1 placeholder left"
 }
 

@@ -3,7 +3,7 @@
 import server/mailbox
 import ./dimension { Dimension, Surrogate }
 import ./inputs { BadInput, BadRow, Input, Sale }
-import ./owner { Arrival, Request }
+import ./owner { FeedRow, Request }
 import ./timeline { Day }
 import ./warehouse { Dimensions, Fact, Kind, SaleId }
 
@@ -13,7 +13,7 @@ pub type BatchSize = Size where it > 0
 // A sale whose natural keys have been replaced by surrogates.
 pub data KeyedSale { line: Int, id: SaleId, fact: Fact }
 
-// Returns a partition's sales. A feed has none, and its members go straight to the owner, once
+// Returns a partition's sales. A feed has none, and its rows go straight to the owner, once
 // they've been checked against the dimensions as they were before this load.
 pub fn work_through(file: Input, loaded: Dimensions, batch_size: BatchSize) -> List<KeyedSale> {
   // The file is read to its end, as the kind of file that it was given as.
@@ -43,7 +43,7 @@ pub fn work_through(file: Input, loaded: Dimensions, batch_size: BatchSize) -> L
   match file {
     :partition(path) => keyed_sales(inputs.read_whole(path), batch_size)
     :feed(kind, path, as_of) => {
-      deliver_feed(inputs.read_whole(path), kind, as_of, loaded.of(kind), batch_size)
+      apply_feed(inputs.read_whole(path), kind, as_of, loaded.of(kind), batch_size)
       []
     }
   } catch BadRow(row) {
@@ -89,23 +89,23 @@ fn with_surrogates(sales: [Sale]) -> List<KeyedSale> {
   })
 }
 
-fn deliver_feed(text: Str, kind: Kind, as_of: Day?, loaded: Dimension, batch_size: BatchSize) {
+fn apply_feed(text: Str, kind: Kind, as_of: Day?, loaded: Dimension, batch_size: BatchSize) {
   claim every dimensions: Dimensions {
     if succeeds and replies_fit(dimensions) { have_all_arrived(dimensions) }
   }
 
-  arrivals = inputs.read_feed(text, kind, as_of, loaded)
-  var delivered = 0
-  while delivered < arrivals.size {
+  rows = inputs.read_feed(text, kind, as_of, loaded)
+  var applied = 0
+  while applied < rows.size {
     invariant every dimensions: Dimensions {
       if replies_fit(dimensions) {
-        every at in 0..delivered { has_arrived(dimensions, kind, arrivals[at]) }
+        every at in 0..applied { has_arrived(dimensions, kind, rows[at]) }
       }
     }
 
-    end = min(delivered + batch_size, arrivals.size)
-    _ = owner.deliver(kind, copy arrivals[delivered..end])
-    delivered = end
+    end = min(applied + batch_size, rows.size)
+    _ = owner.apply(kind, copy rows[applied..end])
+    applied = end
   }
 }
 
@@ -144,14 +144,14 @@ pub spec fn were_all_read(sales: [KeyedSale]) -> Bool {
 }
 
 pub spec fn have_all_arrived(dimensions: Dimensions) -> Bool {
-  every inputs.read_feed(_, kind, _, _) returned arrivals {
-    every arrival in arrivals { has_arrived(dimensions, kind, arrival) }
+  every inputs.read_feed(_, kind, _, _) returned rows {
+    every row in rows { has_arrived(dimensions, kind, row) }
   }
 }
 
-spec fn has_arrived(dimensions: Dimensions, kind: Kind, arrival: Arrival) -> Bool {
+spec fn has_arrived(dimensions: Dimensions, kind: Kind, row: FeedRow) -> Bool {
   opaque
 
-  dimensions.of(kind).surrogates.get(arrival.key) is some(surrogate)
-    and owner.is_taken_in(arrival, dimensions.of(kind).members[surrogate - 1].history)
+  dimensions.of(kind).surrogates.get(row.key) is some(surrogate)
+    and owner.is_taken_in(row, dimensions.of(kind).members[surrogate - 1].history)
 }
