@@ -8,7 +8,7 @@ import ./inputs { BadInput, BadRow, Input }
 import ./owner { Owner, Request }
 import ./warehouse { Dimensions, Kind, Warehouse, keeps_all }
 import ./worker {
-  BatchSize, KeyedSale, have_all_arrived, records, replies_fit, stands_for, were_all_read,
+  BatchSize, KeyedSale, invents_no_sale, loses_no_feed_row, records, replies_fit, stands_for,
   work_through,
 }
 
@@ -27,7 +27,7 @@ pub fn load(edit warehouse: Warehouse, files: [Input], batch_size: BatchSize = 4
     every file in files { work_through(file) returned _ }
   }
 
-  claim if succeeds { is_any_reply_misdelivered() or are_all_loaded(warehouse) }
+  claim if succeeds { is_any_reply_misdelivered() or stores_every_sale(warehouse) }
 
   // Each row counts once, as new or as skipped, so there's no sale that wasn't in a file.
   claim if succeeds {
@@ -43,7 +43,7 @@ pub fn load(edit warehouse: Warehouse, files: [Input], batch_size: BatchSize = 4
   // Each member in a feed has a surrogate. None with a real row is left as a placeholder, and each
   // such row that's dated is remembered.
   claim if succeeds {
-    is_any_reply_misdelivered() or have_all_arrived(warehouse.dimensions)
+    is_any_reply_misdelivered() or loses_no_feed_row(warehouse.dimensions)
   }
 
   (sales_by_file, dimensions) = run_workers(warehouse.dimensions, files, batch_size)
@@ -119,14 +119,14 @@ fn run_workers(
   }
 
   claim if succeeds {
-    every sales in result.0 { were_all_read(sales) }
+    every sales in result.0 { invents_no_sale(sales) }
   }
 
   claim if succeeds {
     result.0.sum(sales => sales.size) == inputs.Rows.sale.calls.size
   }
 
-  claim if succeeds and replies_fit(result.1) { have_all_arrived(result.1) }
+  claim if succeeds and replies_fit(result.1) { loses_no_feed_row(result.1) }
 
   with Owner = mailbox.new() {
     // The workers have to come first, since only main's own task can start cores. If one of them
@@ -150,7 +150,7 @@ spec fn is_any_reply_misdelivered() -> Bool {
   }
 }
 
-spec fn are_all_loaded(warehouse: Warehouse) -> Bool {
+spec fn stores_every_sale(warehouse: Warehouse) -> Bool {
   every inputs.Rows.sale(_) returned sale {
     warehouse.sales.get(sale.id) is some(fact) and records(fact, sale, warehouse.dimensions)
   }

@@ -47,7 +47,7 @@ fn answer(edit dimensions: Dimensions, request: Request) -> List<Surrogate> {
       :look_up(named, keys) if named == kind =>
         only_adds_placeholders((old dimensions).of(kind), dimensions.of(kind), keys)
       :apply(named, rows) if named == kind =>
-        takes_in((old dimensions).of(kind), dimensions.of(kind), rows)
+        only_applies_rows((old dimensions).of(kind), dimensions.of(kind), rows)
       else => identical(dimensions.of(kind), (old dimensions).of(kind))
     }
   }
@@ -59,7 +59,7 @@ fn answer(edit dimensions: Dimensions, request: Request) -> List<Surrogate> {
 }
 
 fn look_up_all(edit members: Dimension, keys: [NaturalKey]) -> List<Surrogate> {
-  claim are_surrogates_of(members, keys, result)
+  claim answers_look_up(members, keys, result)
   claim only_adds_placeholders(old members, members, keys)
 
   var surrogates = List<Surrogate>()
@@ -68,8 +68,8 @@ fn look_up_all(edit members: Dimension, keys: [NaturalKey]) -> List<Surrogate> {
 }
 
 fn apply_all(edit members: Dimension, rows: [FeedRow]) -> List<Surrogate> {
-  claim have_arrived(members, rows, result)
-  claim takes_in(old members, members, rows)
+  claim answers_apply(members, rows, result)
+  claim only_applies_rows(old members, members, rows)
 
   // Without a real row, no member gains a version, becomes complete or goes back to waiting.
   claim every key: NaturalKey {
@@ -80,7 +80,7 @@ fn apply_all(edit members: Dimension, rows: [FeedRow]) -> List<Surrogate> {
   var surrogates = List<Surrogate>()
   for done, row in rows {
     // Stating this makes the proof quicker and steadier.
-    invariant takes_in(old members, members, rows[..done])
+    invariant only_applies_rows(old members, members, rows[..done])
 
     surrogates.push(match row.attributes {
       none => members.look_up(row.key)
@@ -104,54 +104,57 @@ pub fn apply(kind: Kind, take rows: List<FeedRow>) -> List<Surrogate> {
 }
 
 // Whether the reply has the surrogate that these dimensions have for each item in the request, and
-// each row in it has been applied.
+// each feed's row in it has been applied.
 pub spec fn is_true_of(dimensions: Dimensions, request: Request, reply: [Surrogate]) -> Bool {
   match request {
-    :look_up(kind, keys) => are_surrogates_of(dimensions.of(kind), keys, reply)
-    :apply(kind, rows) => have_arrived(dimensions.of(kind), rows, reply)
+    :look_up(kind, keys) => answers_look_up(dimensions.of(kind), keys, reply)
+    :apply(kind, rows) => answers_apply(dimensions.of(kind), rows, reply)
   }
 }
 
-spec fn are_surrogates_of(members: Dimension, keys: [NaturalKey], surrogates: [Surrogate]) -> Bool {
-  surrogates.size == keys.size
-    and every at, key in keys { members.surrogates.get(key) == surrogates[at] }
+spec fn answers_look_up(members: Dimension, keys: [NaturalKey], reply: [Surrogate]) -> Bool {
+  reply.size == keys.size and every at, key in keys { members.surrogates.get(key) == reply[at] }
 }
 
-spec fn have_arrived(dimension: Dimension, rows: [FeedRow], surrogates: [Surrogate]) -> Bool {
-  surrogates.size == rows.size and every at, row in rows {
-    dimension.surrogates.get(row.key) == surrogates[at]
-      and is_taken_in(row, dimension.members[surrogates[at] - 1].history)
+spec fn answers_apply(members: Dimension, rows: [FeedRow], reply: [Surrogate]) -> Bool {
+  reply.size == rows.size and every at, row in rows {
+    members.surrogates.get(row.key) == reply[at] and is_applied(row, members)
   }
 }
 
-// A real row's member is complete, and if its feed was dated, has those attributes on that date.
-pub spec fn is_taken_in(row: FeedRow, history: History) -> Bool {
-  if row.attributes is some(real) {
-    history.is_complete() and if row.as_of is some(day) { history.dated.says(day, real) }
-  }
+// What's true from the moment that a row is applied, whatever comes later. Its member has a
+// surrogate. A real row's is complete, and if the feed was dated, has its attributes on that date.
+pub spec fn is_applied(row: FeedRow, members: Dimension) -> Bool {
+  history = members.history_of(row.key)
+  members.surrogates.has(row.key)
+    and if row.attributes is some(real) {
+      history.is_complete() and if row.as_of is some(day) { history.dated.says(day, real) }
+    }
 }
 
+// The rest of these compare a dimension just before one request with the same one just after it.
 spec fn only_adds_placeholders(was: Dimension, now: Dimension, keys: [NaturalKey]) -> Bool {
   was.members.is_prefix_of(now.members) and every at in was.members.size..now.members.size {
     not now.members[at].history.is_complete() and keys.has(now.members[at].key)
   }
 }
 
-// Only the rows' members change or are added. If none is there twice, each has the attributes
-// that it came with, and any placeholder of theirs was filled in place. A stub's is as it was.
-spec fn takes_in(was: Dimension, now: Dimension, rows: [FeedRow]) -> Bool {
+// Only the rows' members change or are added. If none is there twice, each has the attributes that
+// it came with, and any placeholder of theirs was filled in place.
+spec fn only_applies_rows(was: Dimension, now: Dimension, rows: [FeedRow]) -> Bool {
   now.members.size >= was.members.size
     and every at, member in now.members {
       was.members.get(at) == member
-        or rows.any(row => row.key == member.key and accounts_for(row, was, member))
+        or rows.any(row => row.key == member.key and explains_change(row, was, member))
     }
     and if has_each_key_once(rows) {
-      is_after_one_load(now, was) and every row in rows { has_arrival(was, now, row) }
+      is_after_one_load(now, was) and every row in rows { has_exact_effect(row, was, now) }
     }
 }
 
-// A real row leaves its member complete, and a stub can only add a placeholder for a new key.
-spec fn accounts_for(row: FeedRow, was: Dimension, member: Member) -> Bool {
+// Whether a member that changed or is new could owe that to this row, even among others for its
+// key. A real row leaves it complete, and a stub can only add a placeholder for a new key.
+spec fn explains_change(row: FeedRow, was: Dimension, member: Member) -> Bool {
   if row.attributes is none {
     not was.surrogates.has(member.key) and member.history == History {}
   } else {
@@ -159,15 +162,16 @@ spec fn accounts_for(row: FeedRow, was: Dimension, member: Member) -> Bool {
   }
 }
 
-pub spec fn has_each_key_once(rows: [FeedRow]) -> Bool {
-  every b in 0..rows.size {
-    every a in 0..b { rows[a].key != rows[b].key }
-  }
-}
-
-spec fn has_arrival(was: Dimension, now: Dimension, row: FeedRow) -> Bool {
+// Whether the member's history is just what this row alone makes it. A stub leaves it as it was.
+spec fn has_exact_effect(row: FeedRow, was: Dimension, now: Dimension) -> Bool {
   now.surrogates.has(row.key) and match row.attributes {
     none => now.history_of(row.key) == was.history_of(row.key)
     some(real) => is_after_apply(now.history_of(row.key), was.history_of(row.key), real, row.as_of)
+  }
+}
+
+pub spec fn has_each_key_once(rows: [FeedRow]) -> Bool {
+  every b in 0..rows.size {
+    every a in 0..b { rows[a].key != rows[b].key }
   }
 }

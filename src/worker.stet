@@ -3,7 +3,7 @@
 import server/mailbox
 import ./dimension { Dimension, Surrogate }
 import ./inputs { BadInput, BadRow, Input, Sale }
-import ./owner { FeedRow, Request }
+import ./owner { Request }
 import ./timeline { Day }
 import ./warehouse { Dimensions, Fact, Kind, SaleId }
 
@@ -29,15 +29,15 @@ pub fn work_through(file: Input, loaded: Dimensions, batch_size: BatchSize) -> L
 
   claim if succeeds { inputs.Rows.next returned false }
   claim if succeeds {
-    were_all_read(result) and result.size == inputs.Rows.sale.calls.size
+    invents_no_sale(result) and result.size == inputs.Rows.sale.calls.size
   }
 
   claim every dimensions: Dimensions {
-    if succeeds and replies_fit(dimensions) { has_all_that_were_read(result, dimensions) }
+    if succeeds and replies_fit(dimensions) { loses_no_sale(result, dimensions) }
   }
 
   claim every dimensions: Dimensions {
-    if succeeds and replies_fit(dimensions) { have_all_arrived(dimensions) }
+    if succeeds and replies_fit(dimensions) { loses_no_feed_row(dimensions) }
   }
 
   match file {
@@ -54,11 +54,11 @@ pub fn work_through(file: Input, loaded: Dimensions, batch_size: BatchSize) -> L
 fn keyed_sales(text: Str, batch_size: BatchSize) -> List<KeyedSale> {
   claim if succeeds { inputs.Rows.next returned false }
   claim if succeeds {
-    were_all_read(result) and result.size == inputs.Rows.sale.calls.size
+    invents_no_sale(result) and result.size == inputs.Rows.sale.calls.size
   }
 
   claim every dimensions: Dimensions {
-    if succeeds and replies_fit(dimensions) { has_all_that_were_read(result, dimensions) }
+    if succeeds and replies_fit(dimensions) { loses_no_sale(result, dimensions) }
   }
 
   var partition = inputs.Partition(text), sales = List<KeyedSale>()
@@ -91,7 +91,7 @@ fn with_surrogates(sales: [Sale]) -> List<KeyedSale> {
 
 fn apply_feed(text: Str, kind: Kind, as_of: Day?, loaded: Dimension, batch_size: BatchSize) {
   claim every dimensions: Dimensions {
-    if succeeds and replies_fit(dimensions) { have_all_arrived(dimensions) }
+    if succeeds and replies_fit(dimensions) { loses_no_feed_row(dimensions) }
   }
 
   rows = inputs.read_feed(text, kind, as_of, loaded)
@@ -99,7 +99,7 @@ fn apply_feed(text: Str, kind: Kind, as_of: Day?, loaded: Dimension, batch_size:
   while applied < rows.size {
     invariant every dimensions: Dimensions {
       if replies_fit(dimensions) {
-        every at in 0..applied { has_arrived(dimensions, kind, rows[at]) }
+        every at in 0..applied { owner.is_applied(rows[at], dimensions.of(kind)) }
       }
     }
 
@@ -131,27 +131,23 @@ pub spec fn stands_for(keyed: KeyedSale, sale: Sale, dimensions: Dimensions) -> 
   keyed.id == sale.id and keyed.line == sale.line and records(keyed.fact, sale, dimensions)
 }
 
-spec fn has_all_that_were_read(sales: [KeyedSale], dimensions: Dimensions) -> Bool {
+// Every sale that was read is among these.
+spec fn loses_no_sale(sales: [KeyedSale], dimensions: Dimensions) -> Bool {
   every inputs.Rows.sale(_) returned sale {
     any keyed in sales { stands_for(keyed, sale, dimensions) }
   }
 }
 
-pub spec fn were_all_read(sales: [KeyedSale]) -> Bool {
+// Each of these has the id of a sale that was read.
+pub spec fn invents_no_sale(sales: [KeyedSale]) -> Bool {
   every keyed in sales {
     any inputs.Rows.sale(_) returned sale { sale.id == keyed.id }
   }
 }
 
-pub spec fn have_all_arrived(dimensions: Dimensions) -> Bool {
+// Every row that was read from a feed has been applied.
+pub spec fn loses_no_feed_row(dimensions: Dimensions) -> Bool {
   every inputs.read_feed(_, kind, _, _) returned rows {
-    every row in rows { has_arrived(dimensions, kind, row) }
+    every row in rows { owner.is_applied(row, dimensions.of(kind)) }
   }
-}
-
-spec fn has_arrived(dimensions: Dimensions, kind: Kind, row: FeedRow) -> Bool {
-  opaque
-
-  dimensions.of(kind).surrogates.get(row.key) is some(surrogate)
-    and owner.is_taken_in(row, dimensions.of(kind).members[surrogate - 1].history)
 }
