@@ -3,9 +3,11 @@
 import cores
 import tasks
 import server/mailbox
+import ./csv_rows { BadRow }
 import ./dimension { Surrogate }
-import ./inputs { BadInput, BadRow, Input }
+import ./inputs { BadInput, Input }
 import ./owner { Owner, Request }
+import ./partitions
 import ./warehouse { Dimensions, Kind, Warehouse, keeps_all }
 import ./worker {
   BatchSize, KeyedSale, invents_no_sale, loses_no_feed_row, records, replies_fit, stands_for,
@@ -31,12 +33,12 @@ pub fn load(edit warehouse: Warehouse, files: [Input], batch_size: BatchSize = 4
 
   // Each row counts once, as new or as skipped, so there's no sale that wasn't in a file.
   claim if succeeds {
-    warehouse.sales.size + result == old warehouse.sales.size + inputs.Rows.sale.calls.size
+    warehouse.sales.size + result == old warehouse.sales.size + partitions.sale_in.calls.size
   }
 
   claim if succeeds {
     every id, _ in warehouse.sales {
-      (old warehouse.sales).has(id) or any inputs.Rows.sale(_) returned sale { sale.id == id }
+      (old warehouse.sales).has(id) or any partitions.sale_in(_) returned sale { sale.id == id }
     }
   }
 
@@ -111,7 +113,7 @@ fn run_workers(
 
   claim if succeeds { is_any_reply_misdelivered() or replies_fit(result.1) }
   claim if succeeds and replies_fit(result.1) {
-    every inputs.Rows.sale(_) returned sale {
+    every partitions.sale_in(_) returned sale {
       any sales in result.0 {
         any keyed in sales { stands_for(keyed, sale, result.1) }
       }
@@ -123,7 +125,7 @@ fn run_workers(
   }
 
   claim if succeeds {
-    result.0.sum(sales => sales.size) == inputs.Rows.sale.calls.size
+    result.0.sum(sales => sales.size) == partitions.sale_in.calls.size
   }
 
   claim if succeeds and replies_fit(result.1) { loses_no_feed_row(result.1) }
@@ -151,7 +153,7 @@ spec fn is_any_reply_misdelivered() -> Bool {
 }
 
 spec fn stores_every_sale(warehouse: Warehouse) -> Bool {
-  every inputs.Rows.sale(_) returned sale {
+  every partitions.sale_in(_) returned sale {
     warehouse.sales.get(sale.id) is some(fact) and records(fact, sale, warehouse.dimensions)
   }
 }

@@ -1,9 +1,12 @@
 // What a worker does with one of a load's files. It reads the rows, and asks the owner for their
 // surrogates a batch at a time.
 import server/mailbox
+import ./csv_rows { BadRow }
 import ./dimension { Dimension, Surrogate }
-import ./inputs { BadInput, BadRow, Input, Sale }
+import ./feeds
+import ./inputs { BadInput, Input }
 import ./owner { Request }
+import ./partitions { Partition, SaleRow }
 import ./timeline { Day }
 import ./warehouse { Dimensions, Fact, Kind, SaleId }
 
@@ -21,15 +24,14 @@ pub fn work_through(file: Input, loaded: Dimensions, batch_size: BatchSize) -> L
     any inputs.read_whole(path) returned text {
       match file {
         :partition(named) => path == named and keyed_sales(text) returned _
-        :feed(kind, named, as_of) =>
-          path == named and inputs.read_feed(text, kind, as_of) returned _
+        :feed(kind, named, as_of) => path == named and feeds.read(text, kind, as_of) returned _
       }
     }
   }
 
-  claim if succeeds { inputs.Rows.next returned false }
+  claim if succeeds { csv_rows.Rows.next returned false }
   claim if succeeds {
-    invents_no_sale(result) and result.size == inputs.Rows.sale.calls.size
+    invents_no_sale(result) and result.size == partitions.sale_in.calls.size
   }
 
   claim every dimensions: Dimensions {
@@ -52,16 +54,16 @@ pub fn work_through(file: Input, loaded: Dimensions, batch_size: BatchSize) -> L
 }
 
 fn keyed_sales(text: Str, batch_size: BatchSize) -> List<KeyedSale> {
-  claim if succeeds { inputs.Rows.next returned false }
+  claim if succeeds { csv_rows.Rows.next returned false }
   claim if succeeds {
-    invents_no_sale(result) and result.size == inputs.Rows.sale.calls.size
+    invents_no_sale(result) and result.size == partitions.sale_in.calls.size
   }
 
   claim every dimensions: Dimensions {
     if succeeds and replies_fit(dimensions) { loses_no_sale(result, dimensions) }
   }
 
-  var partition = inputs.Partition(text), sales = List<KeyedSale>()
+  var partition = Partition(text), sales = List<KeyedSale>()
   loop {
     batch = partition.next_batch(batch_size)
     if batch.is_empty() { return sales }
@@ -69,7 +71,7 @@ fn keyed_sales(text: Str, batch_size: BatchSize) -> List<KeyedSale> {
   }
 }
 
-fn with_surrogates(sales: [Sale]) -> List<KeyedSale> {
+fn with_surrogates(sales: [SaleRow]) -> List<KeyedSale> {
   claim if succeeds {
     result.size == sales.size and every at, sale in sales { result[at].id == sale.id }
   }
@@ -83,7 +85,7 @@ fn with_surrogates(sales: [Sale]) -> List<KeyedSale> {
   customers = owner.look_up(:customer, sales.map(sale => sale.customer))
   products = owner.look_up(:product, sales.map(sale => sale.product))
   List.filled_by(sales.size, at => {
-    Sale { line, id, date, quantity, amount, .. } = sales[at]
+    SaleRow { line, id, date, quantity, amount, .. } = sales[at]
     fact = Fact { date, customer: customers[at], product: products[at], quantity, amount }
     KeyedSale { line, id, fact }
   })
@@ -94,7 +96,7 @@ fn apply_feed(text: Str, kind: Kind, as_of: Day?, loaded: Dimension, batch_size:
     if succeeds and replies_fit(dimensions) { loses_no_feed_row(dimensions) }
   }
 
-  rows = inputs.read_feed(text, kind, as_of, loaded)
+  rows = feeds.read(text, kind, as_of, loaded)
   var applied = 0
   while applied < rows.size {
     invariant every dimensions: Dimensions {
@@ -117,7 +119,7 @@ pub spec fn replies_fit(dimensions: Dimensions) -> Bool {
 }
 
 // Whether the fact is the row's, and its surrogates lead to the members that the row named.
-pub spec fn records(fact: Fact, sale: Sale, dimensions: Dimensions) -> Bool {
+pub spec fn records(fact: Fact, sale: SaleRow, dimensions: Dimensions) -> Bool {
   opaque
 
   dimensions.customers.members.get(fact.customer - 1)?.key == sale.customer
@@ -127,13 +129,13 @@ pub spec fn records(fact: Fact, sale: Sale, dimensions: Dimensions) -> Bool {
     and fact.amount == sale.amount
 }
 
-pub spec fn stands_for(keyed: KeyedSale, sale: Sale, dimensions: Dimensions) -> Bool {
+pub spec fn stands_for(keyed: KeyedSale, sale: SaleRow, dimensions: Dimensions) -> Bool {
   keyed.id == sale.id and keyed.line == sale.line and records(keyed.fact, sale, dimensions)
 }
 
 // Every sale that was read is among these.
 spec fn loses_no_sale(sales: [KeyedSale], dimensions: Dimensions) -> Bool {
-  every inputs.Rows.sale(_) returned sale {
+  every partitions.sale_in(_) returned sale {
     any keyed in sales { stands_for(keyed, sale, dimensions) }
   }
 }
@@ -141,13 +143,13 @@ spec fn loses_no_sale(sales: [KeyedSale], dimensions: Dimensions) -> Bool {
 // Each of these has the id of a sale that was read.
 pub spec fn invents_no_sale(sales: [KeyedSale]) -> Bool {
   every keyed in sales {
-    any inputs.Rows.sale(_) returned sale { sale.id == keyed.id }
+    any partitions.sale_in(_) returned sale { sale.id == keyed.id }
   }
 }
 
 // Every row that was read from a feed has been applied.
 pub spec fn loses_no_feed_row(dimensions: Dimensions) -> Bool {
-  every inputs.read_feed(_, kind, _, _) returned rows {
+  every feeds.read(_, kind, _, _) returned rows {
     every row in rows { owner.is_applied(row, dimensions.of(kind)) }
   }
 }
