@@ -70,8 +70,12 @@ test "no extra columns change what's read, unless they make the row a header" (
     ("city", "Leeds"),
     ("country", "UK"),
   ]
-  feed = file_with(member, extras)
-  cells = extras.map(extra => extra.cell.trim_prefix("\u{feff}").trim().lower_ascii())
+
+  // Generated cells seldom have all four names, so half of the runs add them.
+  names = member.map(column => Extra { name: :note, position: 0, cell: column.0 })
+  all_extras = if each(false, true) { extras + names } else { extras }
+  feed = file_with(member, all_extras)
+  cells = all_extras.map(extra => extra.cell.trim_prefix("\u{feff}").trim().lower_ascii())
   if member.all(column => cells.has(column.0)) {
     expect first_feed(feed, :customer) fails BadRow { line: 2, .. }
   } else {
