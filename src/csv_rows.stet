@@ -4,9 +4,13 @@ import ./natural_key { NaturalKey }
 
 pub data BadRow { line: Int, problem: Text }
 
-// The rows of a CSV file whose header names each needed column once. It keeps the names itself,
-// because `csv.named_reader` also refuses a repeated name among the columns that are ignored.
-pub type Rows { reader: csv.Reader, names: List<Text> }
+// Returns whether a header with this cell would have this column.
+pub fn is_name_of(cell: Str, column: Str) -> Bool { cell.trim().equals_no_case_ascii(column) }
+
+// The rows of a CSV file whose header names each needed column once. `names` has the needed column
+// at each position, or none where it's ignored. `csv.named_reader` wouldn't do, because it also
+// refuses a repeated name among the columns that are ignored.
+pub type Rows { reader: csv.Reader, names: List<Text?> }
 
 pub fn Rows.new(text: Str, columns: [Text]) -> Rows {
   // It takes the header and no other row.
@@ -15,7 +19,8 @@ pub fn Rows.new(text: Str, columns: [Text]) -> Rows {
   var rows = Rows { reader: csv.reader(text, ','), names: [] }
   has_header = rows.reader.next() catch e { fail invalid_csv(e) }
   if has_header {
-    rows.names = rows.reader.row.map(name => name.trim().lower_ascii())
+    rows.names =
+      rows.reader.row.map(cell => columns.first_where(column => is_name_of(cell, column)))
   }
 
   for column in columns {

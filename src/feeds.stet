@@ -92,7 +92,7 @@ data FirstRow { line: Int, feed_row: Size }
 // joined to this one may still have its byte-order mark.
 fn is_header(row: Rows, columns: [Text]) -> Bool {
   columns.all(column => {
-    row.cells().any(cell => cell.trim_prefix("\u{feff}").trim().equals_no_case_ascii(column))
+    row.cells().any(cell => csv_rows.is_name_of(cell.trim_prefix("\u{feff}"), column))
   })
 }
 
