@@ -2,44 +2,39 @@
 import csv
 import ./csv_rows { Rows }
 import ./dimension { Dimension }
-import ./history { Refusal }
 import ./natural_key { NaturalKey }
 import ./owner { FeedRow }
 import ./timeline { Attributes, Day }
 import ./warehouse { Kind }
 
-// Returns each member that a feed lists, once. A feed says what its members are at one time, so if
-// two rows disagree about one, there's no telling which is right. Nor may a real row clash with
+// Returns one row for each member that a feed lists, in the feed's order. None of them clashes with
 // `loaded`.
 pub fn read(text: Str, kind: Kind, as_of: Day?, loaded: Dimension) -> List<FeedRow> {
   claim if succeeds {
-    every feed_row in result {
-      feed_row.as_of == as_of
-        and if feed_row.attributes is some(real) {
-          loaded.refusal(feed_row.key, real, as_of) is none
-        }
+    every row in result {
+      row.as_of == as_of
+        and if row.attributes is some(real) { loaded.refusal(row.key, real, as_of) is none }
     }
   }
 
   // No row that's all blank is passed on as a real one.
   claim if succeeds {
-    every feed_row in result {
-      if feed_row.attributes is some(real) { real.any(cell => not natural_key.is_blank(cell)) }
+    every row in result {
+      if row.attributes is some(real) { real.any(cell => not natural_key.is_blank(cell)) }
     }
   }
 
   claim if succeeds { owner.has_each_key_once(result) }
   claim if succeeds {
-    every Rows.key(_, _) returned key { result.any(feed_row => feed_row.key == key) }
+    every Rows.key(_, _) returned key { result.any(row => row.key == key) }
   }
 
   // Each row's member is passed on with that row's attributes, so a real row isn't lost to a stub.
   claim if succeeds { attributes_in.calls.size == Rows.key.calls.size }
   claim if succeeds {
-    every attributes_in(row, _) returned attributes {
-      result.any(feed_row => {
-        natural_key.normalise(row.cell(kind.name)) == feed_row.key
-          and feed_row.attributes == attributes
+    every attributes_in(source, _) returned attributes {
+      result.any(row => {
+        natural_key.normalise(source.cell(kind.name)) == row.key and row.attributes == attributes
       })
     }
   }
@@ -50,43 +45,54 @@ pub fn read(text: Str, kind: Kind, as_of: Day?, loaded: Dimension) -> List<FeedR
     Rows.key.calls.size == Rows.next.calls.count(call => call.result == true)
   }
 
-  columns = warehouse.attribute_columns(kind)
-  header = [Text(kind.name)] + columns
-  var rows = Rows(text, header)
-  var feed_rows = List<FeedRow>(), first_rows = Map<NaturalKey, FirstRow>()
+  header = [Text(kind.name)] + warehouse.attribute_columns(kind)
+  var rows = Rows(text, header), listings = Map<NaturalKey, Listing>()
   while rows.next() {
-    invariant every at, feed_row in feed_rows { first_rows.get(feed_row.key)?.feed_row == at }
-    invariant every key, first in first_rows { feed_rows.get(first.feed_row)?.key == key }
-    invariant every Rows.key(_, _) returned key { first_rows.has(key) }
-
-    if is_header(rows, header) {
-      fail rows.bad("this row is a header, as if two feeds were joined")
+    row = feed_row_in(rows, header, as_of)
+    earlier: read Listing? = listings.get(row.key)
+    if clash_of(row, earlier, loaded) is some(clash) { fail rows.bad("this {kind.name} {clash}") }
+    if earlier is none {
+      listings[row.key] = Listing { line: rows.line(), attributes: row.attributes }
     }
+  }
 
-    key = rows.key(kind.name)
-    attributes = attributes_in(rows, columns)
-    if first_rows.get(key) is some(first) {
-      if feed_rows[first.feed_row].attributes == attributes { continue }
-      fail rows.bad("this {kind.name} has other attributes on line {first.line}")
-    }
-
-    if attributes is some(real) and loaded.refusal(key, real, as_of) is some(refusal) {
-      fail rows.bad("this {kind.name} {problem_of(refusal)}")
-    }
-
-    first_rows[key] = FirstRow { line: rows.line(), feed_row: feed_rows.size }
-    feed_rows.push(FeedRow { key, attributes, as_of })
+  // They're moved and not copied, since a feed may list millions.
+  var feed_rows = List<FeedRow>()
+  feed_rows.reserve(listings.size)
+  for key, listing in take listings {
+    feed_rows.push(FeedRow { key, attributes: listing.attributes, as_of })
   }
 
   feed_rows
 }
 
-table problem_of(refusal: Refusal) -> Str {
-  :needs_date => "has been in a dated feed, so it needs --as-of"
-  :disagrees  => "was already loaded with other attributes for this date"
+// The first row that a feed has for a member.
+data Listing { line: Int, attributes: Attributes? }
+
+// Says how a row clashes with its member's earlier one in this feed, or else with what's loaded. A
+// feed says what its members are at one time, so if two rows disagree, there's no telling which is
+// right.
+fn clash_of(row: FeedRow, earlier: read Listing?, loaded: Dimension) -> Text? {
+  if earlier is some(first) {
+    if first.attributes == row.attributes { return none }
+    return "has other attributes on line {first.line}"
+  }
+
+  real = try row.attributes
+  match try loaded.refusal(row.key, real, row.as_of) {
+    :needs_date => "has been in a dated feed, so it needs --as-of"
+    :disagrees => "was already loaded with other attributes for this date"
+  }
 }
 
-data FirstRow { line: Int, feed_row: Size }
+// `header` has the key's column, and then those of the attributes.
+fn feed_row_in(row: Rows, header: [Text], as_of: Day?) -> FeedRow {
+  if is_header(row, header) {
+    fail row.bad("this row is a header, as if two feeds were joined")
+  }
+
+  FeedRow { key: row.key(header[0]), attributes: attributes_in(row, header[1..]), as_of }
+}
 
 // Returns whether the row names all of these columns, as a header would. One from a file that was
 // joined to this one may still have its byte-order mark.

@@ -17,6 +17,26 @@ test "a feed may repeat a member, but not disagree with itself" {
   }
 }
 
+test "a feed is refused at its first bad row, whatever is wrong with later ones" {
+  var loaded = Dimension([])
+  _ = loaded.apply(NaturalKey("c1"), ["Ann", "Leeds", "UK"], as_of: 5)
+  faults = [
+    ("c1,Ann,York,UK", "this customer was already loaded with other attributes for this date"),
+    ("c2,,,", "this customer has other attributes on line 2"),
+    ("customer,name,city,country", "this row is a header, as if two feeds were joined"),
+    (" ,Cy,Bath,UK", "the customer is blank"),
+  ]
+  (first, problem) = each(faults)
+  (later, _) = each(faults)
+  feed = "customer,name,city,country\nc2,Bo,Hull,UK\n{first}\n{later}\n"
+  _ = read(feed, :customer, 5, loaded) catch bad {
+    expect bad == BadRow { line: 3, problem }
+    return
+  }
+
+  panic("the feed is refused")
+}
+
 const feed_header = "customer,name,city,country,note\n"
 
 // Returns what's read from a feed with these rows, or what's wrong with it.
