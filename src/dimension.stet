@@ -69,6 +69,14 @@ pub fn Dimension.new(take defaults: Attributes) -> Dimension {
   Dimension { defaults, members: [], surrogates: Map() }
 }
 
+// Returns the member that has this surrogate.
+pub fn Dimension.member(self, surrogate: Surrogate) -> read Member {
+  require surrogate <= @members.size
+  claim @surrogates.get(result.key) == surrogate
+
+  @members[surrogate - 1]
+}
+
 // Returns the key's surrogate, and makes a placeholder if the key is new.
 pub fn Dimension.look_up(edit self, key: NaturalKey) -> Surrogate {
   claim @surrogates.get(key) == result and @defaults == old @defaults
@@ -89,7 +97,7 @@ pub fn Dimension.refusal(self, key: NaturalKey, attributes: Attributes, as_of: D
   claim result == @history_of(key).refusal(attributes, as_of)
 
   known = try @surrogates.get(key)
-  @members[known - 1].history.refusal(attributes, as_of)
+  @member(known).history.refusal(attributes, as_of)
 }
 
 // Applies a real row from the dimension's feed, and returns its member's surrogate.

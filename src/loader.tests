@@ -27,8 +27,8 @@ fn names(member: dimension.Member) -> Text {
 // Joins each sale to its members.
 fn joined(warehouse: Warehouse) -> List<Text> {
   warehouse.sales.map((id, fact) => {
-    customer = warehouse.dimensions.customers.members[fact.customer - 1]
-    product = warehouse.dimensions.products.members[fact.product - 1]
+    customer = warehouse.dimensions.customers.member(fact.customer)
+    product = warehouse.dimensions.products.member(fact.product)
     "{id} {customer.key} {names(customer)} {product.key}"
   })
 }

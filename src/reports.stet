@@ -22,11 +22,12 @@ pub fn write_table<E>(warehouse: Warehouse, table: Table, add: fn([u8]) fails E)
 fn write_members<E>(dimension: Dimension, kind: Kind, add: fn([u8]) fails E) {
   header: List<Text> = ["surrogate", kind.name, "version", "status"]
   add(csv_line(header + warehouse.attribute_columns(kind)))
-  for at, member in dimension.members {
+  for surrogate in 1..=dimension.members.size {
+    member = dimension.member(surrogate)
     versions = member.history.versions(dimension.defaults)
     for index, attributes in versions {
       status = status_of(member, is_last: index == versions.size - 1)
-      cells: List<Text> = ["{at + 1}", "{member.key}", "{index + 1}", status]
+      cells: List<Text> = ["{surrogate}", "{member.key}", "{index + 1}", status]
       add(csv_line(cells + attributes))
     }
   }
@@ -40,12 +41,13 @@ fn status_of(member: dimension.Member, is_last: Bool) -> Str {
 fn write_history<E>(dimension: Dimension, kind: Kind, add: fn([u8]) fails E) {
   header: List<Text> = ["surrogate", kind.name, "version", "from", "until"]
   add(csv_line(header + warehouse.attribute_columns(kind)))
-  for at, member in dimension.members {
+  for surrogate in 1..=dimension.members.size {
+    member = dimension.member(surrogate)
     first_number = member.history.versions_never_in_force().size + 1
     versions = member.history.versions_in_force(dimension.defaults)
     for index, version in versions {
       cells: List<Text> = [
-        "{at + 1}",
+        "{surrogate}",
         "{member.key}",
         "{first_number + index}",
         date_cell(version.from),

@@ -101,8 +101,8 @@ spec fn are_sums_for(
 
 fn combination_of(fact: Fact, dimensions: Dimensions, fields: [Field]) -> Combination {
   day = fact.date.day_number()
-  customer = dimensions.customers.members[fact.customer - 1]
-  product = dimensions.products.members[fact.product - 1]
+  customer = dimensions.customers.member(fact.customer)
+  product = dimensions.products.member(fact.product)
 
   // Attributes are in the order of `warehouse.attribute_columns`.
   fields.map(field => match field {
@@ -117,6 +117,6 @@ fn combination_of(fact: Fact, dimensions: Dimensions, fields: [Field]) -> Combin
 }
 
 fn is_waiting(fact: Fact, dimensions: Dimensions) -> Bool {
-  not dimensions.customers.members[fact.customer - 1].history.is_complete()
-    or not dimensions.products.members[fact.product - 1].history.is_complete()
+  not dimensions.customers.member(fact.customer).history.is_complete()
+    or not dimensions.products.member(fact.product).history.is_complete()
 }

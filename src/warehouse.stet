@@ -56,10 +56,10 @@ pub spec fn keeps_all(was: Warehouse, now: Warehouse) -> Bool {
     and loses_nothing(was.dimensions.products, now.dimensions.products)
     and every id, fact in was.sales {
       now.sales.get(id) == fact
-        and now.dimensions.customers.members[fact.customer - 1].key
-          == was.dimensions.customers.members[fact.customer - 1].key
-        and now.dimensions.products.members[fact.product - 1].key
-          == was.dimensions.products.members[fact.product - 1].key
+        and now.dimensions.customers.member(fact.customer).key
+          == was.dimensions.customers.member(fact.customer).key
+        and now.dimensions.products.member(fact.product).key
+          == was.dimensions.products.member(fact.product).key
     }
 }
 

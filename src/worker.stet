@@ -118,12 +118,12 @@ pub spec fn replies_fit(dimensions: Dimensions) -> Bool {
   }
 }
 
-// Whether the fact is the row's, and its surrogates lead to the members that the row named.
+// Whether the fact is the row's, and its surrogates are those of the keys that the row named.
 pub spec fn records(fact: Fact, sale: SaleRow, dimensions: Dimensions) -> Bool {
   opaque
 
-  dimensions.customers.members.get(fact.customer - 1)?.key == sale.customer
-    and dimensions.products.members.get(fact.product - 1)?.key == sale.product
+  dimensions.customers.surrogates.get(sale.customer) == fact.customer
+    and dimensions.products.surrogates.get(sale.product) == fact.product
     and fact.date == sale.date
     and fact.quantity == sale.quantity
     and fact.amount == sale.amount
