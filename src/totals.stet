@@ -76,9 +76,9 @@ fn sums_by_combination(warehouse: Warehouse, fields: [Field]) -> Map<Combination
   groups
 }
 
-type Sale = MapEntry<SaleId, Fact>
+type SaleEntry = MapEntry<SaleId, Fact>
 
-spec fn add_up_to(rows: [Row], sales: [Sale]) -> Bool {
+spec fn add_up_to(rows: [Row], sales: [SaleEntry]) -> Bool {
   rows.sum(row => row.value.sales) == sales.size
     and rows.sum(row => row.value.quantity) == sales.sum(sale => sale.value.quantity)
     and rows.sum(row => row.value.cents) == sales.sum(sale => sale.value.amount.units)
@@ -88,7 +88,7 @@ spec fn add_up_to(rows: [Row], sales: [Sale]) -> Bool {
 spec fn are_sums_for(
   sums: Sums,
   key: Combination,
-  sales: [Sale],
+  sales: [SaleEntry],
   dimensions: Dimensions,
   fields: [Field],
 ) -> Bool {
@@ -99,20 +99,24 @@ spec fn are_sums_for(
     and sums.waiting == own.count(sale => is_waiting(sale.value, dimensions))
 }
 
+const city_at = warehouse.attribute_position(:customer, "city")
+const country_at = warehouse.attribute_position(:customer, "country")
+const brand_at = warehouse.attribute_position(:product, "brand")
+const category_at = warehouse.attribute_position(:product, "category")
+
 fn combination_of(fact: Fact, dimensions: Dimensions, fields: [Field]) -> Combination {
   day = fact.date.day_number()
   customer = dimensions.customers.member(fact.customer)
   product = dimensions.products.member(fact.product)
 
-  // Attributes are in the order of `warehouse.attribute_columns`.
   fields.map(field => match field {
     :month => "{fact.date.year_month()}"
     :customer => Text(customer.key)
-    :city => customer.history.attributes_on(day, dimensions.customers.defaults)[1]
-    :country => customer.history.attributes_on(day, dimensions.customers.defaults)[2]
+    :city => customer.history.attributes_on(day, dimensions.customers.defaults)[city_at]
+    :country => customer.history.attributes_on(day, dimensions.customers.defaults)[country_at]
     :product => Text(product.key)
-    :brand => product.history.attributes_on(day, dimensions.products.defaults)[1]
-    :category => product.history.attributes_on(day, dimensions.products.defaults)[2]
+    :brand => product.history.attributes_on(day, dimensions.products.defaults)[brand_at]
+    :category => product.history.attributes_on(day, dimensions.products.defaults)[category_at]
   })
 }
 

@@ -13,6 +13,11 @@ pub table attribute_columns(kind: Kind) -> List<Text> {
   :product  => ["name", "brand", "category"]
 }
 
+// Returns where a member's attributes have this column's value.
+pub fn attribute_position(kind: Kind, column: Str) -> Size {
+  attribute_columns(kind).find_where(name => name == column) else panic("the kind has this column")
+}
+
 pub data Dimensions { customers: Dimension, products: Dimension }
 
 pub fn Dimensions.new() -> Dimensions {
