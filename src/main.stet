@@ -89,11 +89,7 @@ fn load_and_describe(edit current: Warehouse, files: [Input]) -> Text {
   was = copy current.dimensions
   sales_before = current.sales.size
   repeated = loader.load(edit current, files)
-  """
-    sales: {current.sales.size - sales_before} new, {repeated} already loaded
-    customers: {reports.describe_changes(was.customers, current.dimensions.customers)}
-    products: {reports.describe_changes(was.products, current.dimensions.products)}
-    """
+  reports.describe_load(was, current.dimensions, current.sales.size - sales_before, repeated)
 }
 
 fn run(options: Options) -> u8 {

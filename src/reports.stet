@@ -4,7 +4,7 @@ import time
 import ./dimension { Dimension }
 import ./timeline { Day }
 import ./totals { Field }
-import ./warehouse { Kind, Warehouse }
+import ./warehouse { Dimensions, Kind, Warehouse }
 
 pub type Table = customers | products | sales | customer_history | product_history
 
@@ -104,9 +104,18 @@ fn csv_line(cells: [Text]) -> Text {
   line
 }
 
+// Returns the summary of a load, without its last line ending.
+pub fn describe_load(was: Dimensions, now: Dimensions, new_sales: Int, repeated: Int) -> Text {
+  """
+    sales: {new_sales} new, {repeated} already loaded
+    customers: {describe_changes(was.customers, now.customers)}
+    products: {describe_changes(was.products, now.products)}
+    """
+}
+
 // Says what a load did to a dimension. It compares before with after, and doesn't count events,
 // because whether a member beat its first sale to the owner depends on the race.
-pub fn describe_changes(was: Dimension, now: Dimension) -> Text {
+fn describe_changes(was: Dimension, now: Dimension) -> Text {
   var filled = 0, changed = 0
   for at, member in was.members {
     before = member.history
