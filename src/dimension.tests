@@ -5,6 +5,11 @@ fn complete(key: NaturalKey, city: Text, earlier: List<Attributes> = []) -> Memb
   Member { key, history: History { undated: earlier + [[city]] } }
 }
 
+// Returns the attributes of each of the member's version rows.
+pub fn versions_of(member: Member) -> List<Attributes> {
+  member.history.version_rows(["Unknown"]).map(row => copy row.attributes)
+}
+
 test "an unknown key gets one placeholder, with the default attributes" {
   var customers = Dimension(["Unknown"])
   expect customers.look_up(ann) == 1
@@ -13,7 +18,7 @@ test "an unknown key gets one placeholder, with the default attributes" {
   expect customers.members.size == 2
   placeholder = customers.members[0]
   expect placeholder.key == ann and not placeholder.history.is_complete()
-  expect placeholder.history.versions(customers.defaults) == [["Unknown"]]
+  expect versions_of(placeholder) == [["Unknown"]]
 }
 
 test "a late member fills its placeholder in place" {
@@ -45,7 +50,7 @@ test "a dated feed fills a placeholder in place, and binds only the members that
   _ = customers.look_up(ann)
   expect customers.apply(ann, ["Leeds"], as_of: 5) == 1
   expect customers.members[0].history.is_complete()
-  expect customers.members[0].history.versions(customers.defaults) == [["Leeds"]]
+  expect versions_of(customers.members[0]) == [["Leeds"]]
   expect customers.refusal(ann, ["York"], 5) == :disagrees
   expect customers.refusal(ann, ["Leeds"], none) == :needs_date
   expect customers.refusal(bo, ["York"], each(5, none)) is none

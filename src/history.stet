@@ -56,7 +56,7 @@ pub spec fn is_after_apply(
 
 // A version is in force from its first day until the next one's. The first has no `from`, since it
 // covers all earlier dates.
-pub data Version { from: Day?, attributes: Attributes }
+pub data Version { from: Day?, attributes: [Text] }
 
 // Returns the versions that are in force on some date, in order.
 pub fn History.versions_in_force(self, defaults: Attributes) -> List<Version> {
@@ -108,27 +108,46 @@ pub fn History.attributes_on(self, day: Day, defaults: Attributes) -> [Text] {
   @dated.latest_by(day) else @first_in_force(defaults)
 }
 
-// Returns the versions that are in force on no date. They're numbered before the others.
-pub fn History.versions_never_in_force(self) -> [Attributes] {
-  if @undated.is_empty() { [] } else { @undated[..@undated.size - 1] }
-}
+// A version as the tables list it. One that's in force on no date has no period.
+pub data VersionRow { number: Int, period: Period?, attributes: [Text] }
 
-// Returns the attributes of each version row, in the order of their numbers.
-pub fn History.versions(self, defaults: Attributes) -> List<Attributes> {
+// It includes `from`, and not `until`. An end that's none is open.
+pub data Period { from: Day?, until: Day? }
+
+// Returns a row for each version. Those that a later undated one replaced are numbered first.
+pub fn History.version_rows(self, defaults: Attributes) -> List<VersionRow> {
+  claim every at, row in result { row.number == at + 1 }
+
   // A placeholder has one version row, which has the default attributes.
-  claim @is_complete() or result == [defaults]
-  claim if @is_complete() and @dated.is_empty() { result == @undated }
+  claim @is_complete() or (result.size == 1 and result[0].attributes == defaults)
+  claim if @is_complete() and @dated.is_empty() { result.size == @undated.size }
 
-  // Filling a placeholder adds no row, and all that any feed has said has one.
+  // Filling a placeholder adds no row, and all that any real row has said has one.
   claim if @undated.size + @dated.runs.size <= 1 { result.size == 1 }
-  claim @undated.is_prefix_of(result)
-  claim every day: Day, attributes: Attributes {
-    result.has(attributes) or not @dated.says(day, attributes)
+  claim every at, attributes in @undated {
+    at < result.size and result[at].attributes == attributes
   }
 
-  var rows = copy @versions_never_in_force()
-  for version in take @versions_in_force(defaults) { rows.push(version.attributes) }
+  claim every day: Day, attributes: Attributes {
+    result.any(row => row.attributes == attributes) or not @dated.says(day, attributes)
+  }
+
+  var rows = List<VersionRow>()
+  for attributes in @versions_never_in_force() {
+    rows.push(VersionRow { number: rows.size + 1, period: none, attributes })
+  }
+
+  in_force = @versions_in_force(defaults)
+  for at, version in in_force {
+    period = Period { from: version.from, until: in_force.get(at + 1)?.from }
+    rows.push(VersionRow { number: rows.size + 1, period, attributes: version.attributes })
+  }
+
   rows
+}
+
+fn History.versions_never_in_force(self) -> [Attributes] {
+  if @undated.is_empty() { [] } else { @undated[..@undated.size - 1] }
 }
 
 // Nothing that a feed said is lost, and a placeholder isn't filled by opening a version.

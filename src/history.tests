@@ -16,13 +16,13 @@ fn history_of(rows: Str) -> History {
 // Returns the versions in the same form, with those that are never in force in brackets.
 fn versions_after(rows: Str) -> Text {
   history = history_of(rows) catch refusal { return refusal.name }
-  never_in_force = history.versions_never_in_force().map(attributes => "({attributes[0]})")
-  in_force = history.versions_in_force(defaults).map(version => match version.from {
-    none => version.attributes[0]
-    some(day) => "{version.attributes[0]}@{day}"
+  versions = history.version_rows(defaults).map(row => {
+    city = row.attributes[0]
+    period = row.period else return "({city})"
+    if period.from is some(day) { "{city}@{day}" } else { "{city}" }
   })
 
-  (never_in_force + in_force).join(" ")
+  versions.join(" ")
 }
 
 test versions_after {

@@ -21,7 +21,7 @@ with Fs, Disk, FileInfo, FileControl = disk_with_inputs()
 
 // Returns the name in each of the member's versions.
 fn names(member: dimension.Member) -> Text {
-  member.history.versions(["Unknown"]).map(attributes => attributes[0]).join(", ")
+  dimension.versions_of(member).map(attributes => attributes[0]).join(", ")
 }
 
 // Joins each sale to its members.

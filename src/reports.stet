@@ -24,11 +24,11 @@ fn write_members<E>(dimension: Dimension, kind: Kind, add: fn([u8]) fails E) {
   add(csv_line(header + warehouse.attribute_columns(kind)))
   for surrogate in 1..=dimension.members.size {
     member = dimension.member(surrogate)
-    versions = member.history.versions(dimension.defaults)
-    for index, attributes in versions {
-      status = status_of(member, is_last: index == versions.size - 1)
-      cells: List<Text> = ["{surrogate}", "{member.key}", "{index + 1}", status]
-      add(csv_line(cells + attributes))
+    versions = member.history.version_rows(dimension.defaults)
+    for version in versions {
+      status = status_of(member, is_last: version.number == versions.size)
+      cells: List<Text> = ["{surrogate}", "{member.key}", "{version.number}", status]
+      add(csv_line(cells + version.attributes))
     }
   }
 }
@@ -43,15 +43,14 @@ fn write_history<E>(dimension: Dimension, kind: Kind, add: fn([u8]) fails E) {
   add(csv_line(header + warehouse.attribute_columns(kind)))
   for surrogate in 1..=dimension.members.size {
     member = dimension.member(surrogate)
-    first_number = member.history.versions_never_in_force().size + 1
-    versions = member.history.versions_in_force(dimension.defaults)
-    for index, version in versions {
+    for version in member.history.version_rows(dimension.defaults) {
+      period = version.period else continue
       cells: List<Text> = [
         "{surrogate}",
         "{member.key}",
-        "{first_number + index}",
-        date_cell(version.from),
-        date_cell(versions.get(index + 1)?.from),
+        "{version.number}",
+        date_cell(period.from),
+        date_cell(period.until),
       ]
       add(csv_line(cells + version.attributes))
     }

@@ -2,6 +2,7 @@ import crc
 import sim
 import system { FakeDisk }
 import tasks
+import ./dimension { versions_of }
 import ./inputs { Input }
 import ./loader
 
@@ -32,7 +33,7 @@ fn has_one_surrogate_for_each_key() -> Bool {
   Set.of(keys).size == keys.size
     and current.sales.all((id, fact) => Text(id).starts_with("{keys[fact.customer - 1]}-"))
     and current.sales.get(warehouse.SaleId("cy-1"))?.customer == 1
-    and members.all(member => member.history.versions(["Unknown"]).size == 1)
+    and members.all(member => versions_of(member).size == 1)
 }
 
 test "each key has one surrogate throughout racing loads, crashes and disk failures" {
@@ -53,9 +54,7 @@ test "each key has one surrogate throughout racing loads, crashes and disk failu
 
   current = read("dw")
   expect current.sales.size == 5
-  expect current.dimensions.customers.members
-      .map(member => member.history.versions(["Unknown"])[0][0])
-      .sorted()
+  expect current.dimensions.customers.members.map(member => versions_of(member)[0][0]).sorted()
     == ["Ann Lee", "Unknown", "Unknown"]
 }
 
