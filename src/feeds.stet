@@ -109,6 +109,6 @@ fn attributes_in(row: Rows, columns: [Text]) -> Attributes? {
     real.size == columns.size and every at, column in columns { real[at] == row.cell(column) }
   }
 
-  cells = columns.map(column => Text(row.cell(column)))
-  if cells.all(cell => natural_key.is_blank(cell)) { none } else { cells }
+  if columns.all(column => natural_key.is_blank(row.cell(column))) { return none }
+  columns.map(column => Text(row.cell(column)))
 }
