@@ -48,6 +48,20 @@ pub fn read(text: Str, kind: Kind, as_of: Day?, loaded: Dimension) -> List<FeedR
   header = [Text(kind.name)] + warehouse.attribute_columns(kind)
   var rows = Rows(text, header), listings = Map<NaturalKey, Listing>()
   while rows.next() {
+    invariant every key, listing in listings {
+      if listing.attributes is some(real) {
+        loaded.refusal(key, real, as_of) is none
+          and real.any(cell => not natural_key.is_blank(cell))
+      }
+    }
+
+    invariant every Rows.key(_, _) returned key { listings.has(key) }
+    invariant every attributes_in(source, _) returned attributes {
+      natural_key.normalise(source.cell(kind.name)) is some(key)
+        and listings.get(key) is some(listing)
+        and listing.attributes == attributes
+    }
+
     row = feed_row_in(rows, header, as_of)
     earlier: read Listing? = listings.get(row.key)
     if clash_of(row, earlier, loaded) is some(clash) { fail rows.bad("this {kind.name} {clash}") }
@@ -56,18 +70,31 @@ pub fn read(text: Str, kind: Kind, as_of: Day?, loaded: Dimension) -> List<FeedR
     }
   }
 
-  // They're moved and not copied, since a feed may list millions.
-  var feed_rows = List<FeedRow>()
-  feed_rows.reserve(listings.size)
-  for key, listing in take listings {
-    feed_rows.push(FeedRow { key, attributes: listing.attributes, as_of })
-  }
-
-  feed_rows
+  into_rows(listings, as_of)
 }
 
 // The first row that a feed has for a member.
 data Listing { line: Int, attributes: Attributes? }
+
+// The listings are moved and not copied, since a feed may have millions.
+fn into_rows(take listings: Map<NaturalKey, Listing>, as_of: Day?) -> List<FeedRow> {
+  claim owner.has_each_key_once(result)
+  claim every row in result {
+    row.as_of == as_of
+      and (old listings).get(row.key) is some(listing)
+      and listing.attributes == row.attributes
+  }
+
+  claim every key, _ in old listings { result.any(row => row.key == key) }
+
+  var rows = List<FeedRow>()
+  rows.reserve(listings.size)
+  for key, listing in take listings {
+    rows.push(FeedRow { key, attributes: listing.attributes, as_of })
+  }
+
+  rows
+}
 
 // Says how a row clashes with its member's earlier one in this feed, or else with what's loaded. A
 // feed says what its members are at one time, so if two rows disagree, there's no telling which is

@@ -133,13 +133,20 @@ pub fn History.version_rows(self, defaults: Attributes) -> List<VersionRow> {
   }
 
   var rows = List<VersionRow>()
-  for attributes in @versions_never_in_force() {
+  for done, attributes in @versions_never_in_force() {
+    invariant rows.size == done and every at, row in rows { row.attributes == @undated[at] }
+
     rows.push(VersionRow { number: rows.size + 1, period: none, attributes })
   }
 
   in_force = @versions_in_force(defaults)
-  for at, version in in_force {
-    period = Period { from: version.from, until: in_force.get(at + 1)?.from }
+  spec first = rows.size
+  for done, version in in_force {
+    invariant rows.size == first + done
+    invariant every at in 0..first { rows[at].attributes == @undated[at] }
+    invariant every at in 0..done { rows[first + at].attributes == in_force[at].attributes }
+
+    period = Period { from: version.from, until: in_force.get(done + 1)?.from }
     rows.push(VersionRow { number: rows.size + 1, period, attributes: version.attributes })
   }
 

@@ -55,22 +55,44 @@ fn sums_by_combination(warehouse: Warehouse, fields: [Field]) -> Map<Combination
   }
 
   var groups = Map<Combination, Sums>()
+  spec var done = 0
   for _, fact in warehouse.sales {
+    invariant done == sales.size - _rest.size()
+    invariant add_up_to(groups.entry_list(), sales[..done])
+    invariant every _, counted in groups { counted.sales > 0 }
     invariant every key: Combination {
-      are_sums_for(
-        groups.get(key) else Sums {},
-        key,
-        sales[..sales.size - _rest.size()],
-        warehouse.dimensions,
-        fields,
-      )
+      are_sums_for(groups.get(key) else Sums {}, key, sales[..done], warehouse.dimensions, fields)
     }
 
+    prove sales[done].value == fact
+    spec was = groups
     edit sums = groups.get_or_insert(combination_of(fact, warehouse.dimensions, fields), Sums {})
     sums.sales += 1
     sums.quantity += fact.quantity
     sums.cents += fact.amount.units
     if is_waiting(fact, warehouse.dimensions) { sums.waiting += 1 }
+
+    prove every key: Combination {
+      are_sums_for(
+        groups.get(key) else Sums {},
+        key,
+        sales[..done + 1],
+        warehouse.dimensions,
+        fields,
+      )
+    } by {
+      one_more_sale(
+        was.get(key) else Sums {},
+        groups.get(key) else Sums {},
+        key,
+        sales,
+        done,
+        warehouse.dimensions,
+        fields,
+      )
+    }
+
+    spec done += 1
   }
 
   groups
@@ -97,6 +119,29 @@ spec fn are_sums_for(
     and sums.quantity == own.sum(sale => sale.value.quantity)
     and sums.cents == own.sum(sale => sale.value.amount.units)
     and sums.waiting == own.count(sale => is_waiting(sale.value, dimensions))
+}
+
+// One more sale adds to the sums of its own combination, and leaves any other's as they were.
+proof fn one_more_sale(
+  was: Sums,
+  now: Sums,
+  key: Combination,
+  sales: [SaleEntry],
+  at: Size,
+  dimensions: Dimensions,
+  fields: [Field],
+) {
+  require at < sales.size, are_sums_for(was, key, sales[..at], dimensions, fields)
+  require if combination_of(sales[at].value, dimensions, fields) == key {
+    now.sales == was.sales + 1
+      and now.quantity == was.quantity + sales[at].value.quantity
+      and now.cents == was.cents + sales[at].value.amount.units
+      and now.waiting == was.waiting + if is_waiting(sales[at].value, dimensions) { 1 } else { 0 }
+  } else {
+    now == was
+  }
+
+  claim are_sums_for(now, key, sales[..at + 1], dimensions, fields)
 }
 
 const city_at = warehouse.attribute_position(:customer, "city")
