@@ -1,25 +1,11 @@
 import crc
 import sim
-import system { FakeDisk }
 import tasks
 import ./dimension { versions_of }
 import ./inputs { Input }
 import ./loader
 
-// Each sale's id is its customer's key and a number, so a wrong surrogate shows.
-fn disk_with_inputs() -> FakeDisk {
-  header = "sale,date,customer,product,quantity,amount\n"
-  var disk = FakeDisk.new()
-  disk.files["east"] = concat([header, "cy-1,2027-01-03,cy,tea,1,3\n"])
-  disk.files["north"] =
-    concat([header, "ann-1,2027-01-04,Ann,tea,1,3\nbo-1,2027-01-04,bo,tea,1,3\n"])
-  disk.files["south"] =
-    concat([header, "bo-2,2027-01-04,BO,tea,1,3\nann-2,2027-01-04,ann ,tea,1,3\n"])
-  disk.files["customers"] = concat(["customer,name,city,country\nANN,Ann Lee,Leeds,UK\n"])
-  disk
-}
-
-with Fs, Disk, FileInfo, FileControl = disk_with_inputs()
+with Fs, Disk, FileInfo, FileControl = inputs.disk_with_inputs()
 
 fn load_and_save(files: [Input]) {
   _ = update("dw", (edit current) => loader.load(edit current, files))
