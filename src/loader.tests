@@ -15,7 +15,12 @@ fn joined(warehouse: Warehouse) -> List<Text> {
 }
 
 test "however partitions and a feed race, each sale joins to its one member" {
-  feed = Input.feed(:customer, "customers", each(none, 5))
+  // Both feeds have Ann's real row. The second also has stubs for Bo, and for Cy, who has no sale.
+  (name, members) = each(
+    ("customers", "ann (Ann Lee), bo waiting (Unknown)"),
+    ("stubs", "ann (Ann Lee), bo waiting (Unknown), cy waiting (Unknown)"),
+  )
+  feed = Input.feed(:customer, "./{name}", each(none, 5))
   files: List<Input> = [:partition("north"), :partition("south"), feed]
   batch_size = each(1, 2, 3)
   var warehouse = Warehouse()
@@ -26,27 +31,12 @@ test "however partitions and a feed race, each sale joins to its one member" {
     "bo-2 bo Unknown jam",
     "ann-2 ann Ann Lee tea",
   ]
-  expect warehouse.dimensions.customers.members.map(member => names(member)).sorted()
-    == ["Ann Lee", "Unknown"]
-  expect warehouse.dimensions.products.members.size == 2
-}
+  customers = warehouse.dimensions.customers.members.map(member => {
+    "{member.key}{if member.history.is_complete() { "" } else { " waiting" }} ({names(member)})"
+  })
 
-test "however stubs and sales race, each key gets one placeholder" {
-  feed = Input.feed(:customer, "stubs", each(none, 5))
-  files: List<Input> = [:partition("north"), :partition("south"), feed]
-  batch_size = each(1, 2, 3)
-  var warehouse = Warehouse()
-  expect simulate(only: [], () => load(edit warehouse, files, batch_size)) == 0
-  expect joined(warehouse) == [
-    "ann-1 ann Ann Lee tea",
-    "bo-1 bo Unknown jam",
-    "bo-2 bo Unknown jam",
-    "ann-2 ann Ann Lee tea",
-  ]
-  expect warehouse.dimensions.customers.members
-      .map(member => "{member.key} {member.history.is_complete()}")
-      .sorted()
-    == ["ann true", "bo false", "cy false"]
+  expect customers.sorted().join(", ") == members
+  expect warehouse.dimensions.products.members.size == 2
 }
 
 test "a repeated sale is skipped, and a different one with its id is refused" {

@@ -65,22 +65,12 @@ test "racing lookups and feeds' rows match some sequential order" (a: Steps, b: 
   expect concurrency_check.find_violation(List<(Kind, Name)>(), calls, fits) is none
 }
 
-test "in any order, two lookups and a real row of one key leave one complete member" {
+test "in any order, only a real row leaves a version, whether it races lookups or stubs" {
+  lookups: Steps = [:look_up(:customer, :ann, :bo)]
+  stubs: Steps = [:apply(:customer, :ann, none), :apply(:customer, :bo, none)]
+  first_caller = each(lookups, stubs)
   (calls, dimensions) = simulate(only: [], () => race([
-    [:look_up(:customer, :ann, :bo)],
-    [:look_up(:customer, :bo, :ann)],
-    [:apply(:customer, :ann, :york)],
-  ]))
-  expect calls.all(call => call.result is not none)
-  expect concurrency_check.find_violation(List<(Kind, Name)>(), calls, fits) is none
-
-  members = dimensions.customers.members.sorted_by(member => Text(member.key))
-  expect members.map(member => member.history.undated) == [[["york"]], []]
-}
-
-test "in any order, a stub and a real row of one key leave one version, and a lone stub none" {
-  (calls, dimensions) = simulate(only: [], () => race([
-    [:apply(:customer, :ann, none), :apply(:customer, :bo, none)],
+    first_caller,
     [:look_up(:customer, :bo, :ann)],
     [:apply(:customer, :ann, :york)],
   ]))
