@@ -56,31 +56,57 @@ test "a dated feed fills a placeholder in place, and binds only the members that
   expect customers.refusal(bo, ["York"], each(5, none)) is none
 }
 
-// Ann is the only member, and has had a row for each city. With no city, she's a placeholder.
-fn ann_in(cities: Str) -> Dimension {
+// Ann is the only member, and has had these rows. With none, she's a placeholder.
+fn ann_in(rows: Str) -> Dimension {
   var customers = Dimension(["Unknown"])
   _ = customers.look_up(ann)
-  for city in cities.words() { _ = customers.apply(ann, [Text(city)]) }
+  for (city, as_of) in history.parse_rows(rows) { _ = customers.apply(ann, city, as_of) }
   customers
 }
 
 fn can_follow(was: Str, now: Str) -> Bool { ann_in(now).follows(ann_in(was)) }
 
 test can_follow {
-  "", ""                          => true
-  "", "Leeds"                     => true
-  "", "Unknown"                   => true
-  "Leeds", "Leeds"                => true
-  "Leeds", "Leeds York"           => true
-  "Leeds York", "Leeds York Hull" => true
-  "Leeds", ""                     => false  // She's a placeholder again.
-  "Unknown", ""                   => false
-  "", "Unknown Leeds"             => false  // She was filled by opening a version.
-  "Leeds", "York"                 => false  // Her version was overwritten.
-  "Leeds York", "York"            => false  // Her earlier version was lost.
-  "Leeds York", "Leeds"           => false
-  "Leeds York", "Hull York"       => false
-  "Leeds York", "Hull York Bath"  => false
+  "", ""                                       => true
+  "", "Leeds"                                  => true
+  "", "Unknown"                                => true
+  "Leeds", "Leeds"                             => true
+  "Leeds", "Leeds York"                        => true
+  "Leeds York", "Leeds York Hull"              => true
+  "Leeds", ""                                  => false  // She's a placeholder again.
+  "Unknown", ""                                => false
+  "", "Unknown Leeds"                          => false  // She was filled by opening a version.
+  "Leeds", "York"                              => false  // Her version was overwritten.
+  "Leeds York", "York"                         => false  // Her earlier version was lost.
+  "Leeds York", "Leeds"                        => false
+  "Leeds York", "Hull York"                    => false
+  "Leeds York", "Hull York Bath"               => false
+
+  // A row with an @ is as of that day.
+  "", "Leeds@5"                                => true
+  "Leeds", "Leeds York@5"                      => true
+  "Leeds@4 Leeds@6", "Leeds@4 Leeds@5 Leeds@6" => true
+  "Leeds@4 Leeds@6", "Leeds@4 York@5 Leeds@6"  => true
+  "", "Unknown@1 Leeds@5"                      => false  // She was filled by opening a version.
+  "", "Unknown Leeds@5"                        => false
+  "Leeds@5", ""                                => false
+  "Leeds@5", "York@5"                          => false
+  "Leeds@4 Leeds@5", "Leeds@4"                 => false  // A day was forgotten.
+  "Leeds@5", "Hull Leeds@5"                    => false  // An undated row came after a dated one.
+  "Hull Leeds@5", "Leeds@5"                    => false
+}
+
+fn placeholders(keys: Str) -> Dimension {
+  var customers = Dimension(["Unknown"])
+  for key in keys.words() { _ = customers.look_up(NaturalKey(Text(key))) }
+  customers
+}
+
+test "a newer dimension may add members, but not drop or renumber any" {
+  was = placeholders("ann bo")
+  expect placeholders("ann bo cy").follows(was)
+  expect not placeholders("ann").follows(was)
+  expect not placeholders("bo ann").follows(was)
 }
 
 test "a new member has no earlier version, and the defaults stay as they are" {

@@ -1,13 +1,19 @@
 const defaults: Attributes = ["Unknown"]
 
-// Applies rows such as "Leeds", which is undated, and "York@5", which is as of day 5.
+// Reads rows such as "Leeds", which is undated, and "York@5", which is as of day 5.
+pub fn parse_rows(rows: Str) -> List<(Attributes, Day?)> {
+  rows.words().map(row => {
+    (city, day) = row.cut('@')
+    attributes: Attributes = [Text(city)]
+    (attributes, Day.of(day?.to_int() else Int.max_value()))
+  })
+}
+
 fn history_of(rows: Str) -> History {
   var history = History {}
-  for row in rows.words() {
-    (city, day) = row.cut('@')
-    as_of = Day.of(day?.to_int() else Int.max_value())
-    if history.refusal([Text(city)], as_of) is some(refusal) { fail refusal }
-    history.apply([Text(city)], as_of)
+  for (attributes, as_of) in parse_rows(rows) {
+    if history.refusal(attributes, as_of) is some(refusal) { fail refusal }
+    history.apply(attributes, as_of)
   }
 
   history
@@ -61,20 +67,4 @@ test "dated feeds give the same history in any order, and again" (feeds: Feeds) 
   shuffled = rows.sorted_by(row => row.1).map(row => row.0).join("")
   expect versions_after("{undated}{shuffled}") == versions_after("{undated}{in_order}")
   expect history_of("{undated}{shuffled}{in_order}") == history_of("{undated}{shuffled}")
-}
-
-fn can_follow(was: Str, now: Str) -> Bool { history_of(now).follows(history_of(was)) }
-
-test can_follow {
-  "", "Leeds@5"                                => true
-  "Leeds", "Leeds York@5"                      => true
-  "Leeds@4 Leeds@6", "Leeds@4 Leeds@5 Leeds@6" => true
-  "Leeds@4 Leeds@6", "Leeds@4 York@5 Leeds@6"  => true
-  "", "Unknown@1 Leeds@5"                      => false  // She was filled by opening a version.
-  "", "Unknown Leeds@5"                        => false
-  "Leeds@5", ""                                => false
-  "Leeds@5", "York@5"                          => false
-  "Leeds@4 Leeds@5", "Leeds@4"                 => false  // A day was forgotten.
-  "Leeds@5", "Hull Leeds@5"                    => false  // An undated row came after a dated one.
-  "Hull Leeds@5", "Leeds@5"                    => false
 }

@@ -21,10 +21,3 @@ test "a sale is loaded once, and can't be moved to another customer" {
   expect warehouse.add_sale(SaleId("s2"), fact(1)) == :added
   expect warehouse.sales.values() == [fact(1), fact(1)]
 }
-
-test "newer dimensions may add members, but not drop or renumber any" {
-  was = dimensions_with(["ann", "bo"]).customers
-  expect dimensions_with(["ann", "bo", "cy"]).customers.follows(was)
-  expect not dimensions_with(["ann"]).customers.follows(was)
-  expect not dimensions_with(["bo", "ann"]).customers.follows(was)
-}
