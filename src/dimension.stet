@@ -92,7 +92,7 @@ pub fn Dimension.look_up(edit self, key: NaturalKey) -> Surrogate {
   @members.size
 }
 
-// Returns why a feed's row is bad, given those that were loaded before it.
+// Returns why a real row is bad, given those that were loaded before it. A stub clashes with none.
 pub fn Dimension.refusal(self, key: NaturalKey, attributes: Attributes, as_of: Day?) -> Refusal? {
   claim result == @history_of(key).refusal(attributes, as_of)
 

@@ -45,7 +45,7 @@ test "a real member whose attributes are the defaults isn't a placeholder" {
   expect customers.members == [complete(ann, "York", earlier: [["Unknown"]])]
 }
 
-test "a dated feed fills a placeholder in place, and binds only the members that it lists" {
+test "a real dated row fills a placeholder in place, and binds only its own member" {
   var customers = Dimension(["Unknown"])
   _ = customers.look_up(ann)
   expect customers.apply(ann, ["Leeds"], as_of: 5) == 1

@@ -59,7 +59,7 @@ test read_members {
   " ,,,,"                           => "line 2: the customer is blank"
 }
 
-test "a row is a header even if the names are all in ignored columns" {
+test "a feed's row is a header even if the names are all in ignored columns" {
   feed = "customer,name,city,country,,,,\nc1,Ann,Leeds,UK,country,city,name,customer\n"
   expect first_feed(feed, :customer) fails BadRow { line: 2, .. }
 }

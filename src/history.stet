@@ -1,10 +1,11 @@
-// What the feeds have said of one member, and the versions that follow from it. Dated versions
-// aren't stored. They're worked out in date order, so the order of the loads can't affect them.
+// What the feeds' real rows have said of one member, and the versions that follow from it. A stub
+// says nothing, and leaves no trace here. Dated versions aren't stored. They're worked out in date
+// order, so the order of the loads can't affect them.
 import bytes { Bytes }
 import ./timeline { Attributes, Day, Timeline, forgets_nothing, is_after_record }
 
-// `undated` has a version for each change in the undated feeds, oldest first. They all come before
-// the dated feeds. A member that no feed has listed is a placeholder.
+// `undated` has a version for each change in the undated rows, oldest first. They all come before
+// the dated rows. A member that has had no real row is a placeholder, even if a stub has listed it.
 pub data History { undated: List<Attributes> = [], dated: Timeline = Timeline() }
 
 pub History is Bytes
@@ -157,7 +158,7 @@ fn History.versions_never_in_force(self) -> [Attributes] {
   if @undated.is_empty() { [] } else { @undated[..@undated.size - 1] }
 }
 
-// Nothing that a feed said is lost, and a placeholder isn't filled by opening a version.
+// Nothing that a real row said is lost, and a placeholder isn't filled by opening a version.
 pub spec fn keeps_history(was: History, now: History) -> Bool {
   was.undated.is_prefix_of(now.undated)
     and forgets_nothing(was.dated, now.dated)
@@ -198,8 +199,8 @@ spec fn has_started(versions: [Version], at: Int, day: Int) -> Bool {
   0 <= at < versions.size and (versions[at].from is not some(from) or from <= day)
 }
 
-// The versions start in date order, each on the day of a feed that changed the attributes, and on
-// every feed's day the one in force has what that feed said.
+// The versions start in date order, each on the day of a real row that changed the attributes, and
+// on every real row's day the one in force has what that row said.
 pub spec fn are_versions_of(versions: [Version], history: History, defaults: Attributes) -> Bool {
   are_in_date_order(versions)
     and history.starts_with(versions[0].attributes, defaults)
@@ -262,7 +263,7 @@ pub proof fn order_is_ignored(a: History, b: History, defaults: Attributes) {
 }
 
 // Two lists of a history's versions agree on their first `count`. Where one starts a version, the
-// other's previous one can't still be in force, since it differs from what that day's feed said.
+// other's previous one can't still be in force, since it differs from what that day's row said.
 proof fn versions_are_unique(
   a: [Version],
   b: [Version],

@@ -8,7 +8,7 @@ fn printed(warehouse: Warehouse, table: Table) -> Text {
   text
 }
 
-test "tables have a row for each version and each sale" {
+test "the tables of members have a row for each version, and that of sales one for each sale" {
   var dimensions = Dimensions(), loaded = Warehouse()
   customer = dimensions.customers.apply(NaturalKey("c1"), ["Lee, Ann", "Leeds", "UK"])
   loaded.update_dimensions(dimensions)

@@ -1,5 +1,6 @@
-// What dated feeds have said of one member, day by day. Every day has to be remembered, and not
-// just the changes, because a late feed may fall between two of them or disagree with one.
+// What the real rows of dated feeds have said of one member, day by day. A stub's day isn't
+// remembered, but every other has to be, and not just the changes, because a late row may fall
+// between two of them or disagree with one.
 import bytes { Bytes }
 import time
 
@@ -8,7 +9,7 @@ pub type Day = time.DayNumber
 // A member's value for each of its dimension's attribute columns, in order.
 pub type Attributes = List<Text>
 
-// Consecutive days on which the feeds all said the same. `said` is a position in `distinct`.
+// Consecutive days on which the rows all said the same. `said` is a position in `distinct`.
 pub data Run { first: Day, last: Day, said: Size } where first <= last
 
 // A year of daily feeds takes one run for each change or missed day, and no repeated text.
@@ -26,14 +27,14 @@ pub fn Timeline.new() -> Timeline { Timeline {} }
 
 pub fn Timeline.is_empty(self) -> Bool { @runs.is_empty() }
 
-// Whether a feed for this day gave the member these attributes.
+// Whether a real row for this day gave the member these attributes.
 pub spec fn Timeline.says(self, day: Int, attributes: [Text]) -> Bool {
   any run in @runs {
     run.first <= day <= run.last and @distinct[run.said] == attributes
   }
 }
 
-// Returns none if no feed for this day has listed the member.
+// Returns none if the member has had no real row for this day, even if a stub listed it.
 pub fn Timeline.said_on(self, day: Day) -> [Text]? {
   claim every attributes: Attributes { (result == attributes) == @says(day, attributes) }
 
@@ -41,7 +42,7 @@ pub fn Timeline.said_on(self, day: Day) -> [Text]? {
   if run.first <= day { @distinct[run.said] } else { none }
 }
 
-// Returns what the earliest feed said.
+// Returns what the earliest real row said.
 pub fn Timeline.earliest(self) -> [Text]? {
   claim (result is none) == @is_empty()
   claim if result is some(attributes) {
@@ -57,7 +58,7 @@ pub spec fn Timeline.is_silent_before(self, day: Int) -> Bool {
   every earlier: Int, attributes: Attributes { earlier >= day or not @says(earlier, attributes) }
 }
 
-// Returns what was said on this day, or else by the latest feed before it.
+// Returns what was said on this day, or else by the latest real row before it.
 pub fn Timeline.latest_by(self, day: Day) -> [Text]? {
   claim match result {
     none => @is_silent_before(day + 1)
@@ -85,7 +86,7 @@ fn Timeline.position_of(self, day: Day) -> Int {
   @runs.partition_point(run => run.last < day)
 }
 
-// Remembers what a feed said. If that's known already, nothing changes.
+// Remembers what a real row said. If that's known already, nothing changes.
 pub fn Timeline.record(edit self, day: Day, attributes: Attributes) {
   proved require @said_on(day) is none or @said_on(day) == attributes
   claim is_after_record(self, old self, day, attributes)

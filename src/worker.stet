@@ -16,8 +16,8 @@ pub type BatchSize = Size where it > 0
 // A sale whose natural keys have been replaced by surrogates.
 pub data KeyedSale { line: Int, id: SaleId, fact: Fact }
 
-// Returns a partition's sales. A feed has none, and its rows go straight to the owner, once
-// they've been checked against the dimensions as they were before this load.
+// Returns a partition's sales. A feed has none, and its rows go straight to the owner, once they've
+// been checked against the dimensions as they were before this load.
 pub fn work_through(file: Input, loaded: Dimensions, batch_size: BatchSize) -> List<KeyedSale> {
   // The file is read to its end, as the kind of file that it was given as.
   claim if succeeds {

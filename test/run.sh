@@ -1,5 +1,5 @@
 #!/bin/sh
-# Tests the built program, $PROGRAM, on a fact that arrives before its customer.
+# Tests the built program, $PROGRAM, on a fact that comes before its customer, and on lost output.
 set -eu
 
 printf 'sale,date,customer,product,quantity,amount\ns1,2027-01-04, C1,tea,2,7\n' > sales.csv

@@ -37,7 +37,7 @@ test "a late feed splits a version or moves its start, and only that counts as a
   })
 }
 
-test "a row for a date that's loaded changes nothing, and is bad if it disagrees or has no date"
+test "a real row for a loaded date changes nothing, and is bad if it disagrees or has no date"
     with scenarios {
   with_tool(() => {
     for day in 1..=3 { expect load_ann("Leeds", "2027-01-0{day}").exit_code == 0 }

@@ -86,7 +86,7 @@ fn fate_of_load(way: Replacement, n: Int) -> Fate? {
   :refused
 }
 
-test "however and whenever a warehouse is replaced, a load adds to the new one or is refused"
+test "if a warehouse is replaced before a save's last look, the load adds to it or is refused"
     with scenarios {
   way = each(Replacement.all)
   files: [(Str, [u8])] = [

@@ -11,7 +11,7 @@ test "whatever fails, a load is saved whole or not at all" with scenarios {
   })
 }
 
-test "two loads at once act as if one ran after the other" with scenarios {
+test "a load and another run at once act as if one ran after the other" with scenarios {
   first = each("load north", "load --customers customers")
   second = each("load south", "show customers")
   with_tool(() => {

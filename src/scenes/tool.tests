@@ -13,6 +13,7 @@ pub const show_all: List<Text> = [
   "--warehouse dw show products",
   "--warehouse dw show sales",
   "--warehouse dw show customer-history",
+  "--warehouse dw show product-history",
 ]
 
 // Runs a test's commands on a machine that starts with these files.
